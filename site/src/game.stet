@@ -1,7 +1,8 @@
 // The state of the game.
 import ./rules/cliff { Cliff }
 import ./rules/fault { Fault, Point }
-import ./world/site { Mountain, Site }
+import ./world/mountain { Mountain }
+import ./world/site { Site }
 
 const first_site = Site {
   name: "Thunder Gap",

@@ -1,6 +1,6 @@
 // Puts one frame together.
 import browser
-import ../world/site { Mountain }
+import ../world/mountain { Mountain }
 import ./camera { Camera }
 import ./pen { Pen, frame }
 import ./plates { Plates }

@@ -1,7 +1,7 @@
 // The parts of the picture that are slow to paint, and only change with the site or the window.
 import browser
 import ../world/land { marks_across, pace }
-import ../world/site { Mountain }
+import ../world/mountain { Mountain }
 import ../world/vector { Area }
 import ./beds { paint_beds }
 import ./camera { Camera }

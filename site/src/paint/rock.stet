@@ -2,7 +2,7 @@
 import browser
 import ../world/land { marks_across }
 import ../world/noise { noise, noise_between }
-import ../world/site { Mountain }
+import ../world/mountain { Mountain }
 import ../world/vector { Area, Vector }
 import ./palette { palette_of }
 import ./pen { Pen, Plate, draw_at, fill, trace_line }

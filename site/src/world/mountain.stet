@@ -1,0 +1,91 @@
+// A site's mountain, cut into shards, and what can be seen of its cracks and its trail.
+import ../rules/cliff { Cliff }
+import ./land { Land, marks_across, pace, section }
+import ./shards { Shard, shatter }
+import ./site { Site }
+import ./vector { Area, Vector }
+
+// A crack is followed by dots this far apart.
+pub const dot_spacing = 10.0
+
+// A point where a crack shows in the rock, as opposed to running on through the sky.
+pub data Dot { crack: Int, at: Vector }
+
+// The dots on a shard's edges, as it lay at home.
+data Rim { shard: Int, dots: List<Dot> }
+
+data Footprint { shard: Int, home: Vector }
+
+pub type Mountain {
+  pub readonly site: Site,
+  pub readonly land: Land,
+  pub readonly shards: List<Shard>,
+  rims: List<Rim>,
+  trail: List<Footprint>,
+}
+
+pub fn Mountain.new(take site: Site) -> Mountain {
+  land = Land(site.seed, site.bedding)
+  shards = shatter(site.faults)
+  rims = List.filled_by(shards.size, i => Rim { shard: i, dots: dots_round(shards[i], land) })
+  trail = marks_across(section.grown_by(700.0), pace).map(number => {
+    home = land.footprint(number)
+    Footprint { shard: holder_of(shards, home) else panic("the trail is in the bedrock"), home }
+  })
+
+  Mountain { site, land, shards, rims, trail }
+}
+
+fn holder_of(shards: [Shard], home: Vector) -> Int? { shards.find_where(shard => shard.has(home)) }
+
+// Two shards meet at each crack, so only the one on its right has the dots.
+fn dots_round(shard: Shard, land: Land) -> List<Dot> {
+  var dots = List<Dot>()
+  for edge in shard.edges {
+    crack = edge.crack else continue
+    if shard.sides[crack] == :left { continue }
+    count = (edge.line.length() / dot_spacing).round().to_int_clamped(0, 1000)
+    for i in 0..count {
+      at = edge.line.from.toward(edge.line.to, (F64(i) + 0.5) / F64(count))
+      if section.grown_by(600.0).has(at) and land.is_rock(at) { dots.push(Dot { crack, at }) }
+    }
+  }
+
+  dots
+}
+
+// A cliff's slips, in the form that the shapes take them.
+pub fn slips_of(cliff: Cliff) -> List<F64> { cliff.slips.map(slip => F64(slip)) }
+
+// Where the grain from `home` is at these slips.
+pub fn Mountain.place(self, home: Vector, slips: [F64]) -> Vector {
+  shard = holder_of(@shards, home) else return home
+  home + @shards[shard].shift(@site.faults, slips)
+}
+
+// The cracks that show in an area.
+pub fn Mountain.dots(self, slips: [F64], area: Area) -> List<Dot> {
+  var shown = List<Dot>()
+  for rim in @rims {
+    shift = @shards[rim.shard].shift(@site.faults, slips)
+    for dot in rim.dots {
+      if area.has(dot.at + shift) { shown.push(Dot { crack: dot.crack, at: dot.at + shift }) }
+    }
+  }
+
+  shown
+}
+
+// Each place where a footprint doesn't follow on from the one before it.
+pub fn Mountain.trail_breaks(self, slips: [F64]) -> List<Vector> {
+  shifts = @shards.map(shard => shard.shift(@site.faults, slips))
+  var breaks = List<Vector>()
+  for i in 1..@trail.size {
+    (last, next) = (@trail[i - 1], @trail[i])
+    if shifts[last.shard] != shifts[next.shard] {
+      breaks.push((last.home + shifts[last.shard]).toward(next.home + shifts[next.shard], 0.5))
+    }
+  }
+
+  breaks
+}

@@ -1,0 +1,72 @@
+// Makes up cliffs that nobody has charted. Faults are proposed at random, and kept if the cliff is
+// still fair.
+import random
+import ../rules/fault { Fault, Lean, Point, Slip }
+import ./fairness { is_fair }
+import ./mountain { Mountain }
+import ./site { Scenery, Site, Species }
+
+pub type FaultCount = Int where 2 <= it <= 7
+pub type WildSeed = Int where 0 <= it <= 99_999
+
+const first_names = [
+  "Ash", "Crow", "Echo", "Ember", "Flint", "Gale", "Heron", "Juniper", "Lantern", "Raven",
+  "Thistle", "Wolf",
+]
+
+const last_names = ["Bluff", "Butte", "Crag", "Fell", "Head", "Ridge", "Scar", "Tor"]
+
+const tries_for_each_fault = 25
+
+// The same seed and count always give the same cliff.
+pub fn wild_site(seed: WildSeed, count: FaultCount) -> Site {
+  var rng = random.stream(seed, count)
+  var site = Site {
+    name: "{first_names[rng.below(first_names.size)]} {last_names[rng.below(last_names.size)]}",
+    note: "Nobody has charted this cliff. Find the crack that runs straight from edge to edge.",
+    seed,
+    scenery: Scenery.all[rng.below(Scenery.all.size)],
+    species: Species.all[rng.below(Species.all.size)],
+    bedding: if rng.chance(0.25) { :repeating } else { :varied },
+    faults: [],
+  }
+
+  while site.faults.size < count {
+    // At a dead end, the last fault is taken out to make room for another.
+    if not add_fault(edit site, edit rng) { _ = site.faults.pop() }
+  }
+
+  site
+}
+
+fn add_fault(edit site: Site, edit rng: random.Rng) -> Bool {
+  for _ in 0..tries_for_each_fault {
+    fault = random_fault(edit rng)
+
+    // Order is the point of the puzzle, so a fault has to cross the one before it.
+    if site.faults.last()?.lean == fault.lean { continue }
+    site.faults.push(fault)
+    if is_fair(Mountain(site)) { return true }
+    _ = site.faults.pop()
+  }
+
+  false
+}
+
+const throws: List<Slip> = [-4, -3, -3, -2, -2, 2, 2, 3, 3, 4]
+
+fn random_fault(edit rng: random.Rng) -> Fault {
+  Fault {
+    through: Point { x: rng.between(170, 830), y: rng.between(380, 480) },
+    lean: Lean.all[rng.below(Lean.all.size)],
+    throw: throws[rng.below(throws.size)],
+  }
+}
+
+test "a wild cliff is fair, and has the faults that were asked for" {
+  seed = each(0, 1, 4242, 99_999)
+  count = each(2..=7)
+  site = wild_site(seed, count)
+  expect site.faults.size == count and is_fair(Mountain(site))
+  expect site == wild_site(seed, count)
+}
