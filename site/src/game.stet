@@ -1,20 +1,70 @@
-// The state of the game.
-import ./rules/cliff { Cliff }
-import ./rules/fault { Fault, Point }
-import ./world/mountain { Mountain }
-import ./world/site { Site }
+// The state of the game, and the only code that changes it.
+import ./paint/cracks { Look, Tag }
+import ./paint/picture { Picture }
+import ./play/motion { Motion }
+import ./play/play { Play }
+import ./play/tags { crack_near, lettering, tag_spots }
+import ./world/charted { charted }
+import ./world/mountain { Mountain, slips_of }
+import ./world/vector { Vector }
 
-const first_site = Site {
-  name: "Thunder Gap",
-  note: "",
-  seed: 12,
-  scenery: :canyon,
-  species: :theropod,
-  faults: [
-    Fault { through: Point { x: 420, y: 430 }, lean: :steep_right, throw: 3 },
-    Fault { through: Point { x: 500, y: 430 }, lean: :left, throw: -4 },
-  ],
+pub var mountain = Mountain(charted[0])
+pub var play = Play(@mountain.site.faults)
+var motion = Motion { slips: @play.shown_slips() }
+pub var hovered: Int? = none
+
+// A drag moves the picture, so it's measured against where the picture was when it began.
+var drift_at_press = Vector {}
+
+pub live cliff = @play.attempt.cliff
+pub live cracks_by_letter = lettering(@mountain)
+live spots = tag_spots(@mountain, @cliff)
+
+pub live picture = Picture {
+  slips: @motion.slips,
+  looks: List.filled_by(@cliff.faults.size, crack => look_of(crack)),
+  drift: @motion.drift,
+  tags: if @motion.slips == slips_of(@cliff) { tags() } else { [] },
+  arrows_on: if @play.hand() is none { @play.loose_crack() } else { none },
 }
 
-pub var mountain = Mountain(first_site)
-pub var cliff = Cliff(first_site.faults)
+pub fn letter_of(crack: Int) -> Text {
+  position = @cracks_by_letter.find(crack) else panic("every crack has a letter")
+  "{Char('A' + u8(position))}"
+}
+
+fn look_of(crack: Int) -> Look {
+  if @play.loose_crack() == crack { return :loose }
+  if @play.is_mended(crack) { return :mended }
+  if @play.picked == crack { :stuck } else { :plain }
+}
+
+fn tags() -> List<Tag> {
+  @cracks_by_letter.filter(crack => not @play.is_mended(crack)).filter_map(crack => {
+    is_lit = @play.picked == crack or @hovered == crack
+    Tag { at: try @spots[crack], letter: letter_of(crack), is_lit }
+  })
+}
+
+pub fn advance(seconds: F64) { @motion.advance(@play, seconds) }
+
+// A pointer's place in the section, and how near to a crack it has to be to touch it.
+pub data Touch { pointer: Int, at: Vector, reach: F64 }
+
+fn crack_under(touch: Touch) -> Int? {
+  crack_near(@mountain, @cliff, touch.at - @motion.drift, touch.reach)
+}
+
+pub fn press(touch: Touch) {
+  if @play.hand() is none { @drift_at_press = @motion.drift }
+  @play.press(touch.pointer, touch.at - @drift_at_press, crack_under(touch))
+}
+
+pub fn move(touch: Touch) {
+  @play.drag(touch.pointer, touch.at - @drift_at_press)
+  @hovered = if @play.hand() is none { crack_under(touch) } else { none }
+}
+
+pub fn release(touch: Touch) { @play.release(touch.pointer, crack_under(touch)) }
+pub fn leave() { @hovered = none }
+pub fn put_back() { @play.put_back() }

@@ -1,12 +1,43 @@
-// The canvas, and the loop that keeps it painted.
+// The canvas: the loop that keeps it painted, and the pointers that touch it.
 import browser
 import ./game
 import ./paint/camera { Camera }
-import ./paint/picture { paint_picture }
+import ./paint/picture { Picture }
 import ./paint/plates { Plates }
+import ./world/vector { Vector }
 
 pub view Stage() {
-  <canvas role="img" aria-label="The cliff" on.mount={await keep_painted(element)}></canvas>
+  <canvas
+    id="cliff"
+    role="img"
+    aria-label="The cliff"
+    class.pointing={game.hovered is not none}
+    class.loose={game.play.loose_crack() is not none}
+    class.held={game.play.hand() is not none}
+    on.mount={await keep_painted(element)}
+    on.pointerdown={if event.button == 0 { game.press(touch_of(event)) }}
+    on.pointermove={game.move(touch_of(event))}
+    on.pointerup={game.release(touch_of(event))}
+    on.pointercancel={if game.play.hand()?.pointer == event.id { game.put_back() }}
+    on.pointerleave={game.leave()}
+  ></canvas>
+}
+
+// A button that's let go in another window may never be reported.
+task drop_block_on_blur {
+  loop {
+    await Window.wait_for(["blur"])
+    if game.play.hand() is not none { game.put_back() }
+  }
+}
+
+fn touch_of(event: PointerEvent) -> game.Touch {
+  camera = Camera { width: event.width, height: event.height }
+  game.Touch {
+    pointer: event.id,
+    at: camera.to_world(Vector { x: event.x, y: event.y }),
+    reach: (if event.touch { 22.0 } else { 18.0 }) / camera.scale(),
+  }
 }
 
 fn measure(canvas: HTMLCanvasElement) -> Camera {
@@ -20,12 +51,25 @@ fn measure(canvas: HTMLCanvasElement) -> Camera {
 
 fn keep_painted(canvas: HTMLCanvasElement) {
   pen = canvas.get_context("2d") else return
+  var last_frame = await Window.next_frame()
   loop {
-    camera = measure(canvas)
+    (camera, mountain) = (measure(canvas), copy game.mountain)
     canvas.width = (camera.width * camera.density).round()
     canvas.height = (camera.height * camera.density).round()
-    plates = Plates(game.mountain, camera)
-    paint_picture(pen, camera, game.mountain, plates, game.cliff.slips.map(slip => F64(slip)))
-    while measure(canvas) == camera { _ = await Window.next_frame() }
+    plates = Plates(mountain, camera)
+
+    // The plates last until the window or the site changes. A still picture isn't painted twice.
+    var painted: Picture? = none
+    while measure(canvas) == camera and game.mountain.site == mountain.site {
+      if painted != game.picture {
+        game.picture.paint(pen, camera, mountain, plates)
+        painted = game.picture
+      }
+
+      // A hidden tab gets no frames, so a long gap counts as a short one.
+      now = await Window.next_frame()
+      game.advance(min(now - last_frame, 250.0) / 1000.0)
+      last_frame = now
+    }
   }
 }

@@ -1,0 +1,49 @@
+// Steps that the page tests share.
+import test_tabs { BrowserTab, TestColor, css, open_tab, wait }
+
+pub fn open_game(address: Str = "/") -> BrowserTab {
+  tab = open_tab(address)
+  tab.set_frame_rate(5)
+  wait(1s)
+  tab
+}
+
+// The pixel of the canvas for a point of the section, which is 1000 by 680. That fits the canvas's
+// height and is centered, unless the canvas is narrow.
+pub fn pixel(tab: BrowserTab, x: F64, y: F64) -> (F64, F64) {
+  box = tab.bounding_box(css("canvas"))
+  scale = min(box.width / 1000.0, box.height / 680.0)
+  (box.width / 2.0 + (x - 500.0) * scale, (box.height - 680.0 * scale) * 0.7 + y * scale)
+}
+
+pub fn point(tab: BrowserTab, x: F64, y: F64) {
+  (across, down) = pixel(tab, x, y)
+  tab.point_at(css("canvas"), across, down)
+}
+
+pub fn color(tab: BrowserTab, x: F64, y: F64) -> TestColor {
+  (across, down) = pixel(tab, x, y)
+  tab.color_at(css("canvas"), across, down)
+}
+
+pub fn drag(tab: BrowserTab, from: (F64, F64), by: (F64, F64)) {
+  point(tab, from.0, from.1)
+  tab.pointer_down()
+  point(tab, from.0 + by.0, from.1 + by.1)
+  tab.pointer_up()
+}
+
+// The colors down a line of the section, at every tenth unit.
+pub fn column(tab: BrowserTab, x: F64, top: F64) -> List<TestColor> {
+  List.filled_by(12, i => color(tab, x, top + F64(i) * 10.0))
+}
+
+// How many points of two columns differ by more than a speck of grit would account for.
+pub fn mismatches(a: [TestColor], b: [TestColor]) -> Int {
+  var count = 0
+  for i, one in a {
+    if (one.r - b[i].r).abs() + (one.g - b[i].g).abs() + (one.b - b[i].b).abs() > 120 { count += 1 }
+  }
+
+  count
+}

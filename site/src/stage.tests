@@ -1,0 +1,50 @@
+import test_tabs { css, wait }
+import ./helpers { color, column, drag, mismatches, open_game, pixel, point }
+
+with test_tabs
+
+// The first cliff's crack goes through (530, 430). Each step of a drag is 10 across and 24 down,
+// and the block on the right starts three steps too low.
+
+test "the first screen shows sky above, and a dark crack in the rock" {
+  tab = open_game()
+  sky = color(tab, 640.0, 5.0)
+  expect sky.b > sky.r
+  expect color(tab, 530.0, 430.0).r < 70
+}
+
+test "the block that's held follows the pointer, and the other stays still" {
+  tab = open_game()
+  (left, right) = (column(tab, 200.0, 340.0), column(tab, 800.0, 420.0))
+  point(tab, 540.0, 430.0)
+  tab.pointer_down()
+  point(tab, 520.0, 382.0)
+  wait(1s)
+  expect mismatches(column(tab, 200.0, 340.0), left) == 0
+  expect mismatches(column(tab, 780.0, 372.0), right) <= 1
+  expect mismatches(column(tab, 800.0, 420.0), right) >= 4
+}
+
+test "sliding a block away and back restores the picture exactly" {
+  tab = open_game()
+  before = column(tab, 800.0, 420.0)
+  drag(tab, (540.0, 430.0), (20.0, 48.0))
+  wait(3s)
+  expect column(tab, 800.0, 420.0) != before
+  drag(tab, (700.0, 430.0), (-20.0, -48.0))
+  wait(3s)
+  expect column(tab, 800.0, 420.0) == before
+}
+
+test "a touch that's interrupted puts the block back" {
+  tab = open_game()
+  before = column(tab, 800.0, 420.0)
+  (from, to) = (pixel(tab, 540.0, 430.0), pixel(tab, 510.0, 358.0))
+  tab.finger_down(css("canvas"), from.0, from.1)
+  tab.finger_move(css("canvas"), to.0, to.1)
+  wait(1s)
+  expect column(tab, 800.0, 420.0) != before
+  tab.cancel_touch()
+  wait(3s)
+  expect column(tab, 800.0, 420.0) == before
+}
