@@ -1,18 +1,98 @@
 @import "stet/look";
 
-@palette { color: #f0b44c; gray: warm }
+@palette { color: #ffd166; gray: warm }
 
+:root {
+  --gold: #ffd166;
+  --ink: #1c1016;
+  --paper: #fdf3e1;
+  --font-heading: "Iowan Old Style", "Palatino Linotype", Palatino, Georgia, serif;
+  color-scheme: dark;
+}
+
+/* The cliff fills the window, with the header over its sky and a bar below it. */
 .game {
   position: fixed;
   inset: 0;
   display: grid;
   grid-template: minmax(0, 1fr) auto / minmax(0, 1fr);
+  background: var(--ink);
+  color: var(--paper);
 }
 
 .game > header, .game > canvas { grid-area: 1 / 1 }
-.game > header { z-index: 1; align-self: start; padding: 1rem 1.5rem }
-.game > canvas { width: 100%; height: 100% }
-.game > canvas { touch-action: none; user-select: none }
+
+.game > header {
+  z-index: 1;
+  align-self: start;
+  display: flex;
+  justify-content: space-between;
+  align-items: start;
+  gap: 0.5rem;
+  padding: 1rem 1.5rem;
+  pointer-events: none;
+}
+
+.game > header hgroup { text-shadow: 0 1px 10px rgb(0 0 0 / 0.45) }
+.game > header h1 { font: 600 0.75rem var(--font-sans); letter-spacing: 0.14em; text-transform: uppercase }
+.game > header h2 { margin: 0; font: 700 1.9rem / 1.15 var(--font-heading) }
+
+.game > canvas { width: 100%; height: 100%; touch-action: none; user-select: none; outline: none }
 canvas.loose { cursor: grab }
 canvas.pointing:not(.loose) { cursor: pointer }
 canvas.held { cursor: grabbing }
+
+/* The bar's height is fixed, so that the cliff never jumps when the words in it change. */
+.bar {
+  height: 6rem;
+  display: flex;
+  justify-content: space-between;
+  align-items: center;
+  gap: 0.5rem 1.5rem;
+  padding: 0 1.5rem;
+  border-top: 1px solid rgb(255 209 102 / 0.35);
+}
+
+.words { flex: 1; min-width: 0 }
+.words [role=status] { margin: 0; font: 1.1rem / 1.25 var(--font-heading) }
+.score { display: flex; gap: 1.25rem; margin: 0.3rem 0 0; padding: 0; list-style: none; font-size: 0.85rem; color: #cdb9a6 }
+.score li { display: flex; align-items: center; gap: 0.35rem; margin: 0; white-space: nowrap }
+
+.tools { display: flex; align-items: center; gap: 0.5rem 1.1rem }
+.tools [role=group] { display: flex; align-items: center; gap: 0.3rem }
+.tools .ghost { padding-inline: 0.5rem }
+.bar .primary:enabled { background: var(--gold); color: var(--ink) }
+
+.cracks button { width: 2.25rem; height: 2.25rem; min-height: 0; padding: 0; border-radius: 50%; font-weight: 700 }
+.cracks .mended { border-color: var(--gold); background: rgb(255 209 102 / 0.18); color: var(--gold) }
+.cracks [aria-pressed=true] { background: white; color: var(--ink) }
+
+@media (max-width: 1080px) and (min-height: 521px) {
+  .bar { height: 9.5rem; flex-direction: column; justify-content: space-evenly; gap: 0; text-align: center }
+  .words { flex: none }
+  .score { justify-content: center }
+  .tools { flex-wrap: wrap; justify-content: center }
+}
+
+/* The tools keep their names for a screen reader, where there's only room for their icons. */
+@media (max-width: 640px), (max-height: 520px) {
+  .game > header { padding: 0.75rem 1rem }
+  .game > header h1 { font-size: 0.62rem; letter-spacing: 0.08em }
+  .game > header h2 { font-size: 1.3rem }
+  .words [role=status] { font-size: 0.98rem }
+  .tools .ghost span { position: absolute; width: 1px; height: 1px; overflow: hidden; clip-path: inset(50%) }
+}
+
+@media (max-width: 640px) and (min-height: 521px) {
+  .bar { height: 12.5rem; padding: 0 0.75rem }
+  .words [role=status] { display: grid; place-content: center; min-height: 3.75em }
+  .tools .cracks { width: 100%; justify-content: center }
+}
+
+@media (max-height: 520px) {
+  .bar { height: 4.25rem; gap: 0.75rem; padding: 0 0.75rem }
+  .words [role=status] { font-size: 0.8rem }
+  .score { margin: 0; font-size: 0.7rem }
+  .tools { gap: 0.5rem }
+  .cracks button { width: 1.8rem; height: 1.8rem }
+}

@@ -6,6 +6,7 @@ import ./play/play { Play }
 import ./play/tags { crack_near, lettering, tag_spots }
 import ./world/charted { charted }
 import ./world/mountain { Mountain, slips_of }
+import ./world/site { Site }
 import ./world/vector { Vector }
 
 pub var mountain = Mountain(charted[0])
@@ -18,6 +19,7 @@ var drift_at_press = Vector {}
 
 pub live cliff = @play.attempt.cliff
 pub live cracks_by_letter = lettering(@mountain)
+pub live is_nudged = @play.hand() is none and (@play.grip?.steps() else 0) != 0
 live spots = tag_spots(@mountain, @cliff)
 
 pub live picture = Picture {
@@ -68,3 +70,17 @@ pub fn move(touch: Touch) {
 pub fn release(touch: Touch) { @play.release(touch.pointer, crack_under(touch)) }
 pub fn leave() { @hovered = none }
 pub fn put_back() { @play.put_back() }
+pub fn pick(crack: Int) { @play.pick(crack) }
+pub fn nudge(steps: Int) { @play.nudge(steps) }
+pub fn let_go() { @play.let_go() }
+pub fn undo() { @play.undo() }
+pub fn hint() { @play.hint() }
+
+pub fn start_over() { @play = Play(@mountain.site.faults) }
+
+pub fn open(take site: Site) {
+  @mountain = Mountain(site)
+  @play = Play(@mountain.site.faults)
+  @motion = Motion { slips: @play.shown_slips() }
+  @hovered = none
+}

@@ -47,3 +47,16 @@ pub fn mismatches(a: [TestColor], b: [TestColor]) -> Int {
 
   count
 }
+
+pub fn remark(tab: BrowserTab) -> Text { tab.texts(css(".bar [role=status]")).join("") }
+pub fn score(tab: BrowserTab) -> List<Text> { tab.texts(css(".score li")) }
+
+// Slides by the keyboard. The steps are the right block's, and count downward.
+pub fn slide(tab: BrowserTab, letter: Str, steps: Int) {
+  tab.press(letter)
+  for _ in 0..steps.abs() {
+    tab.press(if steps > 0 { "down" } else { "up" })
+  }
+
+  tab.press("enter")
+}

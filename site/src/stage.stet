@@ -9,7 +9,8 @@ import ./world/vector { Vector }
 pub view Stage() {
   <canvas
     id="cliff"
-    role="img"
+    role="application"
+    tabindex="0"
     aria-label="The cliff"
     class.pointing={game.hovered is not none}
     class.loose={game.play.loose_crack() is not none}
@@ -19,6 +20,7 @@ pub view Stage() {
     on.pointermove={game.move(touch_of(event))}
     on.pointerup={game.release(touch_of(event))}
     on.pointercancel={if game.play.hand()?.pointer == event.id { game.put_back() }}
+    on.keydown.enter={game.let_go()}
     on.pointerleave={game.leave()}
   ></canvas>
 }

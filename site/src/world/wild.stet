@@ -46,7 +46,7 @@ fn add_fault(edit site: Site, edit rng: random.Rng) -> Bool {
     // Order is the point of the puzzle, so a fault has to cross the one before it.
     if site.faults.last()?.lean == fault.lean { continue }
     site.faults.push(fault)
-    if is_fair(Mountain(site)) { return true }
+    if is_fair(Mountain(copy site)) { return true }
     _ = site.faults.pop()
   }
 
