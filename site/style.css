@@ -5,6 +5,7 @@
 :root {
   --gold: #ffd166;
   --ink: #1c1016;
+  --faded: #cdb9a6;
   --paper: #fdf3e1;
   --font-heading: "Iowan Old Style", "Palatino Linotype", Palatino, Georgia, serif;
   color-scheme: dark;
@@ -37,6 +38,10 @@
 .game > header h1 { font: 600 0.75rem var(--font-sans); letter-spacing: 0.14em; text-transform: uppercase }
 .game > header h2 { margin: 0; font: 700 1.9rem / 1.15 var(--font-heading) }
 
+.game nav { display: flex; gap: 0.4rem; pointer-events: auto }
+.game nav button { border-color: transparent; background: rgb(28 16 22 / 0.6) }
+.game nav button:hover { background: var(--ink) }
+
 .game > canvas { width: 100%; height: 100%; touch-action: none; user-select: none; outline: none }
 canvas.loose { cursor: grab }
 canvas.pointing:not(.loose) { cursor: pointer }
@@ -55,7 +60,7 @@ canvas.held { cursor: grabbing }
 
 .words { flex: 1; min-width: 0 }
 .words [role=status] { margin: 0; font: 1.1rem / 1.25 var(--font-heading) }
-.score { display: flex; gap: 1.25rem; margin: 0.3rem 0 0; padding: 0; list-style: none; font-size: 0.85rem; color: #cdb9a6 }
+.score { display: flex; gap: 1.25rem; margin: 0.3rem 0 0; padding: 0; list-style: none; font-size: 0.85rem; color: var(--faded) }
 .score li { display: flex; align-items: center; gap: 0.35rem; margin: 0; white-space: nowrap }
 
 .tools { display: flex; align-items: center; gap: 0.5rem 1.1rem }
@@ -66,6 +71,15 @@ canvas.held { cursor: grabbing }
 .cracks button { width: 2.25rem; height: 2.25rem; min-height: 0; padding: 0; border-radius: 50%; font-weight: 700 }
 .cracks .mended { border-color: var(--gold); background: rgb(255 209 102 / 0.18); color: var(--gold) }
 .cracks [aria-pressed=true] { background: white; color: var(--ink) }
+
+.verdict h3 { display: flex; align-items: center; gap: 0.6rem; margin: 0; font: 700 1.4rem var(--font-heading) }
+.stars { display: inline-flex; gap: 0.1em; color: rgb(255 255 255 / 0.3) }
+.stars span { display: flex }
+.stars svg { width: 1em; height: 1em }
+.stars .earned svg { color: var(--gold); fill: var(--gold) }
+
+dialog { background: #271820; color: var(--paper) }
+dialog.atlas { width: min(46rem, 100vw - 1.5rem); max-width: none }
 
 @media (max-width: 1080px) and (min-height: 521px) {
   .bar { height: 9.5rem; flex-direction: column; justify-content: space-evenly; gap: 0; text-align: center }
@@ -80,7 +94,7 @@ canvas.held { cursor: grabbing }
   .game > header h1 { font-size: 0.62rem; letter-spacing: 0.08em }
   .game > header h2 { font-size: 1.3rem }
   .words [role=status] { font-size: 0.98rem }
-  .tools .ghost span { position: absolute; width: 1px; height: 1px; overflow: hidden; clip-path: inset(50%) }
+  .tools .ghost span, nav span { position: absolute; width: 1px; height: 1px; overflow: hidden; clip-path: inset(50%) }
 }
 
 @media (max-width: 640px) and (min-height: 521px) {

@@ -1,15 +1,18 @@
 // The state of the game, and the only code that changes it.
+import router
+import ./progress
 import ./paint/cracks { Look, Tag }
 import ./paint/picture { Picture }
 import ./play/motion { Motion }
 import ./play/play { Play }
 import ./play/tags { crack_near, lettering, tag_spots }
-import ./world/charted { charted }
 import ./world/mountain { Mountain, slips_of }
-import ./world/site { Site }
+import ./world/place { Chapter, Place }
 import ./world/vector { Vector }
+import ./world/wild { FaultCount, WildSeed }
 
-pub var mountain = Mountain(charted[0])
+pub var place = first_place()
+pub var mountain = Mountain(@place.site())
 pub var play = Play(@mountain.site.faults)
 var motion = Motion { slips: @play.shown_slips() }
 pub var hovered: Int? = none
@@ -78,9 +81,36 @@ pub fn hint() { @play.hint() }
 
 pub fn start_over() { @play = Play(@mountain.site.faults) }
 
-pub fn open(take site: Site) {
-  @mountain = Mountain(site)
+// A link can name a cliff. Otherwise the player goes on from where they'd got to.
+fn first_place() -> Place {
+  Place.parse(router.query("cliff") else "") else :charted(progress.first_unmended() else 1)
+}
+
+pub fn go_to(destination: Place) {
+  @place = destination
+  @mountain = Mountain(destination.site())
   @play = Play(@mountain.site.faults)
   @motion = Motion { slips: @play.shown_slips() }
   @hovered = none
+  router.replace("?cliff={destination.code()}")
+}
+
+pub fn go_wild(count: FaultCount) { go_to(:wild(count, WildSeed(Random.below(100_000)))) }
+
+// After the last charted cliff come wild ones, without end.
+pub fn go_on() {
+  match @place {
+    :charted(number) => if Chapter.of(number + 1) is some(next) {
+      go_to(:charted(next))
+    } else {
+      go_wild(5)
+    }
+    :wild(count, _) => go_wild(count)
+  }
+}
+
+task record_stars {
+  run while @play.is_solved()
+
+  progress.record(@place, @play.attempt.stars())
 }

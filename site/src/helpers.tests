@@ -11,19 +11,19 @@ pub fn open_game(address: Str = "/") -> BrowserTab {
 // The pixel of the canvas for a point of the section, which is 1000 by 680. That fits the canvas's
 // height and is centered, unless the canvas is narrow.
 pub fn pixel(tab: BrowserTab, x: F64, y: F64) -> (F64, F64) {
-  box = tab.bounding_box(css("canvas"))
+  box = tab.bounding_box(css("#cliff"))
   scale = min(box.width / 1000.0, box.height / 680.0)
   (box.width / 2.0 + (x - 500.0) * scale, (box.height - 680.0 * scale) * 0.7 + y * scale)
 }
 
 pub fn point(tab: BrowserTab, x: F64, y: F64) {
   (across, down) = pixel(tab, x, y)
-  tab.point_at(css("canvas"), across, down)
+  tab.point_at(css("#cliff"), across, down)
 }
 
 pub fn color(tab: BrowserTab, x: F64, y: F64) -> TestColor {
   (across, down) = pixel(tab, x, y)
-  tab.color_at(css("canvas"), across, down)
+  tab.color_at(css("#cliff"), across, down)
 }
 
 pub fn drag(tab: BrowserTab, from: (F64, F64), by: (F64, F64)) {
@@ -60,3 +60,6 @@ pub fn slide(tab: BrowserTab, letter: Str, steps: Int) {
 
   tab.press("enter")
 }
+
+pub fn site_name(tab: BrowserTab) -> Text { tab.texts(css(".game > header h2")).join("") }
+pub fn stars(tab: BrowserTab) -> Text { tab.name_of(css(".verdict .stars")) }

@@ -40,8 +40,8 @@ test "a touch that's interrupted puts the block back" {
   tab = open_game()
   before = column(tab, 800.0, 420.0)
   (from, to) = (pixel(tab, 540.0, 430.0), pixel(tab, 510.0, 358.0))
-  tab.finger_down(css("canvas"), from.0, from.1)
-  tab.finger_move(css("canvas"), to.0, to.1)
+  tab.finger_down(css("#cliff"), from.0, from.1)
+  tab.finger_move(css("#cliff"), to.0, to.1)
   wait(1s)
   expect column(tab, 800.0, 420.0) != before
   tab.cancel_touch()

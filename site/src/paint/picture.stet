@@ -19,7 +19,7 @@ pub data Picture {
 
 pub fn Picture.paint(self, pen: Pen, camera: Camera, mountain: Mountain, plates: Plates) {
   area = camera.area()
-  zoom = max(1.0, 0.72 / camera.scale())
+  zoom = (0.72 / camera.scale()).clamp(1.0, 2.0)
   frame(pen, area)
   pen.clear_rect(area.left, area.top, area.width(), area.height())
 

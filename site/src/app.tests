@@ -1,0 +1,85 @@
+import test_tabs { css, open_blank_tab, wait }
+import ./helpers { drag, open_game, remark, score, site_name, slide, stars }
+
+with test_tabs
+
+// At the second cliff, crack A is the latest. It goes through (500, 430), with a step of 18 left
+// and 18 down, and is three steps out. Undoing it straightens crack B, through (400, 430).
+
+test "two crossed faults are mended by dragging, latest first" {
+  tab = open_game("/?cliff=2")
+  drag(tab, (610.0, 330.0), (-54.0, 54.0))
+  expect remark(tab) == "Crack A is mended. Which crack runs straight now?"
+  expect score(tab) == ["1 break in the trail", "1 slide, par 2"]
+  expect tab.is_visible("Crack A, mended") and not tab.is_visible("Next cliff")
+  wait(3s)
+  drag(tab, (445.0, 526.0), (-30.0, -72.0))
+  expect stars(tab) == "3 of 3 stars" and tab.is_visible("Next cliff")
+  expect score(tab) == ["2 slides, par 2", "No wrong crack, no hint"]
+}
+
+test "the older crack won't slide first, and trying costs a star" {
+  tab = open_game("/?cliff=2")
+  slide(tab, "b", -3)
+  expect remark(tab) == "Crack B won't budge. A later crack has cut it, so undo that one first."
+  expect tab.is_disabled("Slide up") and score(tab)[1] == "0 slides, par 2"
+  slide(tab, "a", 3)
+  slide(tab, "b", -3)
+  expect stars(tab) == "2 of 3 stars"
+  expect score(tab) == ["2 slides, par 2", "A wrong crack or a hint"]
+}
+
+test "a hint picks the latest break" {
+  tab = open_game("/?cliff=2")
+  tab.click("Hint")
+  expect remark(tab) == "Crack A is the latest break. Slide it until the stripes meet."
+  expect tab.attribute("Crack A", "aria-pressed") == "true" and tab.is_enabled("Slide up")
+}
+
+test "the best stars are kept, and the next visit starts at the next cliff" {
+  tab = open_game()
+  slide(tab, "a", -3)
+  tab.click("Restart")
+  slide(tab, "a", -1)
+  slide(tab, "a", -2)
+  expect stars(tab) == "2 of 3 stars"
+  tab.visit("/")
+  expect site_name(tab) == "Crossbones Cove"
+  tab.click("Cliffs")
+  expect tab.is_visible("3 of 27 stars") and tab.is_visible("Crossbones Cove, 0 of 3 stars")
+  tab.click("Thunder Gap, 3 of 3 stars")
+  expect site_name(tab) == "Thunder Gap" and tab.address() == "/?cliff=1"
+}
+
+test "Next cliff starts the next one afresh" {
+  tab = open_game()
+  slide(tab, "a", -3)
+  tab.click("Next cliff")
+  expect site_name(tab) == "Crossbones Cove" and score(tab)[1] == "0 slides, par 2"
+  expect tab.is_disabled("Undo")
+}
+
+test "a wild cliff's link opens the same cliff for someone else" {
+  tab = open_game()
+  tab.click("Cliffs")
+  tab.click("6 faults")
+  expect tab.count(css(".cracks button")) == 6
+  friend = open_blank_tab(browser: "friend")
+  friend.visit(tab.address())
+  expect site_name(friend) == site_name(tab) and score(friend) == score(tab)
+}
+
+test "a bad link or a damaged save leads to the first cliff" {
+  tab = open_blank_tab()
+  tab.store(:local, "progress", `{"stars":{"1":99}}`)
+  tab.visit("/?cliff=12-x")
+  expect site_name(tab) == "Thunder Gap"
+}
+
+test "the keys don't reach the cliff through a dialog" {
+  tab = open_game()
+  tab.click("Cliffs")
+  tab.press("h")
+  tab.press("escape")
+  expect tab.attribute("Crack A", "aria-pressed") == "false"
+}

@@ -1,0 +1,37 @@
+// Which cliff is being played, and how that's written in the page's address.
+import ./charted { charted }
+import ./site { Site }
+import ./wild { FaultCount, WildSeed, wild_site }
+
+// The charted cliffs are numbered from 1.
+pub type Chapter = Int where 1 <= it <= charted.size
+
+pub type Place = charted(Chapter) | wild(FaultCount, WildSeed)
+
+pub fn Place.site(self) -> Site {
+  match self {
+    :charted(number) => charted[number - 1]
+    :wild(count, seed) => wild_site(seed, count)
+  }
+}
+
+// Such as "3" for a charted cliff, or "5-4242" for a wild one with five faults.
+pub fn Place.code(self) -> Text {
+  match self {
+    :charted(number) => "{number}"
+    :wild(count, seed) => "{count}-{seed}"
+  }
+}
+
+pub fn Place.parse(code: Str) -> Place? {
+  (first, second) = code.cut('-')
+  number = try first.to_int()
+  seed = second else return :charted(try Chapter.of(number))
+  :wild(try FaultCount.of(number), try WildSeed.of(try seed.to_int()))
+}
+
+test "a place's code reads back as that place" (place: Place) {
+  expect Place.parse(place.code()) == place
+}
+
+expect Place.parse(each("", "0", "10", "-3", "x", "1-5", "8-5", "5-", "5--1", "5-100000")) is none
