@@ -24,20 +24,20 @@ fn trace_foot(pen: Pen, species: Species) {
   pen.begin_path()
   match species {
     :theropod => {
-      add_oval(pen, Vector { x: -9.0 }, 9.0, 6.5)
-      add_toes(pen, Vector { x: -10.0 }, [-0.56, 0.0, 0.56], 15.0, 14.0, 3.4)
+      add_oval(pen, Vector { x: -9.0 }, 11.0, 8.0)
+      add_toes(pen, Vector { x: -11.0 }, [-0.5, 0.0, 0.5], 17.0, 16.0, 4.3)
     }
     :sauropod => {
-      add_oval(pen, Vector { x: -3.0 }, 15.0, 11.0)
-      add_toes(pen, Vector { x: -1.0 }, [-0.8, -0.27, 0.27, 0.8], 16.0, 4.4, 2.7)
+      add_oval(pen, Vector { x: -3.0 }, 19.0, 12.5)
+      add_toes(pen, Vector { x: -4.0 }, [-0.5, 0.0, 0.5], 17.5, 6.5, 4.8)
     }
     :stegosaur => {
-      add_oval(pen, Vector { x: -6.0 }, 12.0, 8.5)
-      add_toes(pen, Vector { x: -5.0 }, [-0.58, 0.0, 0.58], 14.0, 8.0, 4.0)
+      add_oval(pen, Vector { x: -6.0 }, 14.0, 10.0)
+      add_toes(pen, Vector { x: -7.0 }, [-0.5, 0.0, 0.5], 15.5, 11.0, 5.0)
     }
     :ceratopsian => {
-      add_oval(pen, Vector { x: -6.0 }, 11.0, 9.5)
-      add_toes(pen, Vector { x: -5.0 }, [-0.84, -0.28, 0.28, 0.84], 13.0, 6.5, 3.1)
+      add_oval(pen, Vector { x: -6.0 }, 14.0, 11.0)
+      add_toes(pen, Vector { x: -8.0 }, [-0.6, -0.2, 0.2, 0.6], 16.5, 9.0, 3.8)
     }
   }
 }

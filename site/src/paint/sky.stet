@@ -12,7 +12,7 @@ pub fn paint_sky(pen: Pen, seed: Int, palette: Palette, area: Area) {
   pen.fill_style = air
   pen.fill_rect(area.left, area.top, area.width(), area.height())
   if palette.has_stars { paint_stars(pen, area) }
-  paint_sun(pen, Vector { x: if seed % 2 == 0 { 860.0 } else { 150.0 }, y: 118.0 }, palette.sun)
+  paint_sun(pen, Vector { x: noise_between(seed, 9, 790.0, 900.0), y: 118.0 }, palette.sun)
   paint_clouds(pen, seed, area)
   for i, color in palette.ranges {
     trace_below(pen, area, x => {

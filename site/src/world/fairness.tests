@@ -32,8 +32,9 @@ test "each crack has 13 positions, which multiply only if the cracks are paralle
 }
 
 test "the trail breaks where a crack has slipped" {
+  // The prints on each side of the cracks are at 290 and 348, and at 696 and 754.
   mountain = mountain_of([fault_at(300, :upright, 2), fault_at(700, :upright, -3)])
-  expect mountain.trail_breaks([2.0, -3.0]).map(at => at.x) == [312.0, 696.0]
-  expect mountain.trail_breaks([0.0, 1.0]).map(at => at.x) == [696.0]
+  expect mountain.trail_breaks([2.0, -3.0]).map(at => at.x) == [319.0, 725.0]
+  expect mountain.trail_breaks([0.0, 1.0]).map(at => at.x) == [725.0]
   expect mountain.trail_breaks([0.0, 0.0]).is_empty()
 }

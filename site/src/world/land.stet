@@ -10,7 +10,7 @@ pub const section = Area { left: 0.0, top: 0.0, right: 1000.0, bottom: 680.0 }
 // in turn.
 pub const mud_top = 404.0
 pub const mud_bottom = 466.0
-pub const pace = 48.0
+pub const pace = 58.0
 
 pub const highest_bed = 40.0
 pub const granite_top = 690.0
