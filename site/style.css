@@ -73,6 +73,11 @@ canvas.held { cursor: grabbing }
 .cracks [aria-pressed=true] { background: white; color: var(--ink) }
 
 .verdict h3 { display: flex; align-items: center; gap: 0.6rem; margin: 0; font: 700 1.4rem var(--font-heading) }
+.score .lost { color: #ff9d8f }
+.epilogue .words { text-align: center }
+.player { display: flex; align-items: center; gap: 0.4rem; max-width: 32rem; margin: 0.2rem auto 0 }
+.player input { flex: 1; accent-color: var(--gold) }
+
 .stars { display: inline-flex; gap: 0.1em; color: rgb(255 255 255 / 0.3) }
 .stars span { display: flex }
 .stars svg { width: 1em; height: 1em }

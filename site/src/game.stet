@@ -1,8 +1,6 @@
 // The state of the game, and the only code that changes it.
 import router
 import ./progress
-import ./paint/cracks { Look, Tag }
-import ./paint/picture { Picture }
 import ./play/motion { Motion }
 import ./play/play { Play }
 import ./play/tags { crack_near, lettering, tag_spots }
@@ -14,7 +12,7 @@ import ./world/wild { FaultCount, WildSeed }
 pub var place = first_place()
 pub var mountain = Mountain(@place.site())
 pub var play = Play(@mountain.site.faults)
-var motion = Motion { slips: @play.shown_slips() }
+pub var motion = Motion { slips: @play.shown_slips() }
 pub var hovered: Int? = none
 
 // A drag moves the picture, so it's measured against where the picture was when it began.
@@ -23,32 +21,10 @@ var drift_at_press = Vector {}
 pub live cliff = @play.attempt.cliff
 pub live cracks_by_letter = lettering(@mountain)
 pub live is_nudged = @play.hand() is none and (@play.grip?.steps() else 0) != 0
-live spots = tag_spots(@mountain, @cliff)
-
-pub live picture = Picture {
-  slips: @motion.slips,
-  looks: List.filled_by(@cliff.faults.size, crack => look_of(crack)),
-  drift: @motion.drift,
-  tags: if @motion.slips == slips_of(@cliff) { tags() } else { [] },
-  arrows_on: if @play.hand() is none { @play.loose_crack() } else { none },
-}
 
 pub fn letter_of(crack: Int) -> Text {
   position = @cracks_by_letter.find(crack) else panic("every crack has a letter")
   "{Char('A' + u8(position))}"
-}
-
-fn look_of(crack: Int) -> Look {
-  if @play.loose_crack() == crack { return :loose }
-  if @play.is_mended(crack) { return :mended }
-  if @play.picked == crack { :stuck } else { :plain }
-}
-
-fn tags() -> List<Tag> {
-  @cracks_by_letter.filter(crack => not @play.is_mended(crack)).filter_map(crack => {
-    is_lit = @play.picked == crack or @hovered == crack
-    Tag { at: try @spots[crack], letter: letter_of(crack), is_lit }
-  })
 }
 
 pub fn advance(seconds: F64) { @motion.advance(@play, seconds) }

@@ -1,5 +1,8 @@
 // Steps that the page tests share.
 import test_tabs { BrowserTab, TestColor, css, open_tab, wait }
+import ./play/tags { lettering }
+import ./world/mountain { Mountain }
+import ./world/site { Site }
 
 pub fn open_game(address: Str = "/") -> BrowserTab {
   tab = open_tab(address)
@@ -63,3 +66,12 @@ pub fn slide(tab: BrowserTab, letter: Str, steps: Int) {
 
 pub fn site_name(tab: BrowserTab) -> Text { tab.texts(css(".game > header h2")).join("") }
 pub fn stars(tab: BrowserTab) -> Text { tab.name_of(css(".verdict .stars")) }
+
+// Mends a cliff by the keyboard, as someone would who knew its history.
+pub fn mend(tab: BrowserTab, site: Site) {
+  letters = lettering(Mountain(site))
+  for crack, fault in reverse site.faults {
+    position = letters.find(crack) else panic("every crack has a letter")
+    slide(tab, "{Char('a' + u8(position))}", -fault.throw)
+  }
+}

@@ -4,6 +4,8 @@ import ./game
 import ./paint/camera { Camera }
 import ./paint/picture { Picture }
 import ./paint/plates { Plates }
+import ./replay
+import ./scene
 import ./world/vector { Vector }
 
 pub view Stage() {
@@ -63,14 +65,16 @@ fn keep_painted(canvas: HTMLCanvasElement) {
     // The plates last until the window or the site changes. A still picture isn't painted twice.
     var painted: Picture? = none
     while measure(canvas) == camera and game.mountain.site == mountain.site {
-      if painted != game.picture {
-        game.picture.paint(pen, camera, mountain, plates)
-        painted = game.picture
+      if painted != scene.picture {
+        scene.picture.paint(pen, camera, mountain, plates)
+        painted = scene.picture
       }
 
       // A hidden tab gets no frames, so a long gap counts as a short one.
       now = await Window.next_frame()
-      game.advance(min(now - last_frame, 250.0) / 1000.0)
+      seconds = min(now - last_frame, 250.0) / 1000.0
+      game.advance(seconds)
+      replay.advance(seconds)
       last_frame = now
     }
   }

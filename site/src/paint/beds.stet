@@ -4,7 +4,7 @@ import ../world/land { Bed, Land, marks_across }
 import ../world/noise { noise, noise_between, zigzag }
 import ../world/vector { Area, Vector }
 import ./palette { Palette }
-import ./pen { Pen, add_oval, fill, stroke, trace_below, trace_curve }
+import ./drawing { Pen, add_oval, fill, stroke, trace_below, trace_curve }
 
 const shade = "rgb(25 10 20 / 0.2)"
 const glint = "rgb(255 248 230 / 0.2)"

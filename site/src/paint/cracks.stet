@@ -4,7 +4,7 @@ import ../rules/fault { Fault, Side }
 import ../world/mountain { Mountain }
 import ../world/shards { stride }
 import ../world/vector { Vector }
-import ./pen { Pen, draw_at, fill, fill_disc, stroke, trace_line }
+import ./drawing { Pen, draw_at, fill, fill_disc, stroke, trace_line }
 
 pub const gold = "#ffd166"
 const ink = "#1c1016"

@@ -5,7 +5,7 @@ import ../world/land { Land, marks_across }
 import ../world/noise { noise, noise_between }
 import ../world/site { Species }
 import ../world/vector { Area, Vector }
-import ./pen { Pen, add_oval, draw_at, fill, stroke, trace_line }
+import ./drawing { Pen, add_oval, draw_at, fill, stroke, trace_line }
 
 pub const print_color = "#4a2a1c"
 

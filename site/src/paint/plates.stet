@@ -7,7 +7,7 @@ import ./beds { paint_beds }
 import ./camera { Camera }
 import ./fossils { paint_footprint, paint_small_fossils, print_color }
 import ./palette { palette_of }
-import ./pen { Pen, Plate, paint_plate, stroke, trace_below, trace_curve }
+import ./drawing { Pen, Plate, paint_plate, stroke, trace_below, trace_curve }
 import ./sky { paint_sky }
 
 // Rock from this far outside the canvas can be slid into view.

@@ -5,7 +5,7 @@ import ../world/noise { noise, noise_between }
 import ../world/mountain { Mountain }
 import ../world/vector { Area, Vector }
 import ./palette { palette_of }
-import ./pen { Pen, Plate, draw_at, fill, trace_line }
+import ./drawing { Pen, Plate, draw_at, fill, trace_line }
 
 pub fn paint_shards(pen: Pen, mountain: Mountain, plate: Plate, slips: [F64]) {
   // Clipped shards leave a hairline where they meet, and a whole cliff mustn't have one.

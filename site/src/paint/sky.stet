@@ -4,7 +4,7 @@ import ../world/land { marks_across }
 import ../world/noise { noise, noise_between, zigzag }
 import ../world/vector { Area, Vector }
 import ./palette { Palette }
-import ./pen { Pen, add_oval, fill, fill_disc, trace_below }
+import ./drawing { Pen, add_oval, fill, fill_disc, trace_below }
 
 pub fn paint_sky(pen: Pen, seed: Int, palette: Palette, area: Area) {
   air = pen.create_linear_gradient(0, area.top - 20.0, 0, 230)

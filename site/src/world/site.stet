@@ -4,11 +4,12 @@ import ./land { Bedding }
 
 pub type Scenery = canyon | coast | painted | polar
 
-pub table Species | title: Str {
-  sauropod        | "Brontosaurus"
-  theropod        | "Tyrannosaurus"
-  stegosaur       | "Stegosaurus"
-  ceratopsian     | "Triceratops"
+// `age` is in millions of years.
+pub table Species | title: Str      | age: Int {
+  sauropod        | "Brontosaurus"  | 152
+  theropod        | "Tyrannosaurus" | 67
+  stegosaur       | "Stegosaurus"   | 150
+  ceratopsian     | "Triceratops"   | 68
 }
 
 pub data Site {
