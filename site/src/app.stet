@@ -4,26 +4,48 @@ import ./atlas { Atlas }
 import ./epilogue { Epilogue }
 import ./game
 import ./keys
+import ./sound
 import ./stage { Stage }
 import ./toolbar { Toolbar }
 
-view Page() {
-  var shows_atlas = false
+type Sheet = atlas
 
-  <main class="game dark" on.keydown={keys.press(event)}>
+var open_sheet: Sheet? = none
+
+view Page() {
+  <main
+    class="game dark"
+    on.keydown={
+      sound.wake()
+      keys.press(event)
+    }
+    on.pointerdown={if not event.touch { sound.wake() }}
+    on.pointerup={sound.wake()}
+  >
     <header>
       <hgroup>
         <h1>"Mend the Broken Mountain"</h1>
         <h2>{game.mountain.site.name}</h2>
       </hgroup>
-      <nav>
-        <button on.click={@shows_atlas = true}>
-          <Icon name={icons.mountain}/><span>"Cliffs"</span>
-        </button>
-      </nav>
+      <Menu/>
     </header>
     <Stage/>
     if game.play.is_solved() { <Epilogue/> } else { <Toolbar/> }
-    if @shows_atlas { <Atlas on.close={@shows_atlas = false}/> }
+    if @open_sheet == :atlas { <Atlas on.close={@open_sheet = none}/> }
   </main>
+}
+
+view Menu() {
+  <nav>
+    <button on.click={@open_sheet = :atlas}>
+      <Icon name={icons.mountain}/><span>"Cliffs"</span>
+    </button>
+    <button
+      class="icon"
+      aria-label={if sound.is_muted { "Turn sound on" } else { "Turn sound off" }}
+      on.click={sound.toggle()}
+    >
+      if sound.is_muted { <Icon name={icons.volume_x}/> } else { <Icon name={icons.volume_2}/> }
+    </button>
+  </nav>
 }

@@ -83,3 +83,10 @@ test "the keys don't reach the cliff through a dialog" {
   tab.press("escape")
   expect tab.attribute("Crack A", "aria-pressed") == "false"
 }
+
+test "the sound stays off after a reload" {
+  tab = open_game()
+  tab.click("Turn sound off")
+  tab.reload()
+  expect tab.is_visible("Turn sound on")
+}

@@ -1,5 +1,5 @@
 // Steps that the page tests share.
-import test_tabs { BrowserTab, TestColor, css, open_tab, wait }
+import test_tabs { BoundingBox, BrowserTab, TestColor, css, open_tab, wait }
 import ./play/tags { lettering }
 import ./world/mountain { Mountain }
 import ./world/site { Site }
@@ -14,7 +14,10 @@ pub fn open_game(address: Str = "/") -> BrowserTab {
 // The pixel of the canvas for a point of the section, which is 1000 by 680. That fits the canvas's
 // height and is centered, unless the canvas is narrow.
 pub fn pixel(tab: BrowserTab, x: F64, y: F64) -> (F64, F64) {
-  box = tab.bounding_box(css("#cliff"))
+  pixel_in(tab.bounding_box(css("#cliff")), x, y)
+}
+
+fn pixel_in(box: BoundingBox, x: F64, y: F64) -> (F64, F64) {
   scale = min(box.width / 1000.0, box.height / 680.0)
   (box.width / 2.0 + (x - 500.0) * scale, (box.height - 680.0 * scale) * 0.7 + y * scale)
 }
@@ -24,10 +27,15 @@ pub fn point(tab: BrowserTab, x: F64, y: F64) {
   tab.point_at(css("#cliff"), across, down)
 }
 
-pub fn color(tab: BrowserTab, x: F64, y: F64) -> TestColor {
-  (across, down) = pixel(tab, x, y)
-  tab.color_at(css("#cliff"), across, down)
+pub fn colors(tab: BrowserTab, points: [(F64, F64)]) -> List<TestColor> {
+  box = tab.bounding_box(css("#cliff"))
+  points.map(((x, y)) => {
+    (across, down) = pixel_in(box, x, y)
+    tab.color_at(css("#cliff"), across, down)
+  })
 }
+
+pub fn color(tab: BrowserTab, x: F64, y: F64) -> TestColor { colors(tab, [(x, y)])[0] }
 
 pub fn drag(tab: BrowserTab, from: (F64, F64), by: (F64, F64)) {
   point(tab, from.0, from.1)
@@ -38,7 +46,7 @@ pub fn drag(tab: BrowserTab, from: (F64, F64), by: (F64, F64)) {
 
 // The colors down a line of the section, at every tenth unit.
 pub fn column(tab: BrowserTab, x: F64, top: F64) -> List<TestColor> {
-  List.filled_by(12, i => color(tab, x, top + F64(i) * 10.0))
+  colors(tab, List.filled_by(12, i => (x, top + F64(i) * 10.0)))
 }
 
 // How many points of two columns differ by more than a speck of grit would account for.

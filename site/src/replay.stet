@@ -1,4 +1,5 @@
 // The replay of a mended cliff's history: where it has got to, and whether it's playing.
+import ./device { prefers_stillness }
 import ./game
 import ./history/script { cue_at, running_time }
 
@@ -12,9 +13,8 @@ pub live cue = cue_at(game.cliff.faults.size, @seconds)
 task cue_up {
   restart on game.play.is_solved()
 
-  prefers_stillness = Window.matches_media("(prefers-reduced-motion: reduce)")
-  @is_playing = game.play.is_solved() and not prefers_stillness
-  @seconds = if game.play.is_solved() and prefers_stillness { @length } else { 0.0 }
+  @is_playing = game.play.is_solved() and not prefers_stillness()
+  @seconds = if game.play.is_solved() and prefers_stillness() { @length } else { 0.0 }
 }
 
 pub fn advance(elapsed: F64) {

@@ -1,5 +1,5 @@
 import test_tabs { BrowserTab, TestColor, wait }
-import ./helpers { color, mend, open_game, remark, site_name, stars }
+import ./helpers { color, colors, mend, open_game, remark, site_name, stars }
 import ./world/charted { charted }
 import ./world/land { Land }
 
@@ -10,12 +10,11 @@ fn is_print(color: TestColor) -> Bool { color == TestColor { r: 74, g: 42, b: 28
 // Which of the section's footprints are drawn where the creature left them.
 fn prints_in_place(tab: BrowserTab, chapter: Int) -> List<Bool> {
   land = Land(charted[chapter - 1].seed, :varied)
-  List.filled_by(17, number => {
-    print = land.footprint(number + 1)
+  prints = List.filled_by(17, number => land.footprint(number + 1))
 
-    // A mended crack's gold seam may cross a print, but it can't cover both ends of the heel.
-    [-14.0, 0.0].any(offset => is_print(color(tab, print.x + offset, print.y)))
-  })
+  // A mended crack's gold seam may cross a print, but it can't cover both ends of the heel.
+  backs = colors(tab, prints.map(print => (print.x - 14.0, print.y)))
+  List.filled_by(17, i => is_print(backs[i]) or is_print(color(tab, prints[i].x, prints[i].y)))
 }
 
 fn scrub(tab: BrowserTab, percent: Str) {

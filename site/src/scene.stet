@@ -1,4 +1,5 @@
 // What the canvas should show now, which is either the puzzle or its replay.
+import ./effects
 import ./game
 import ./history/film { picture_at }
 import ./paint/cracks { Look, Tag }
@@ -10,17 +11,18 @@ import ./world/mountain { slips_of }
 live is_at_rest = game.motion.slips == slips_of(game.cliff)
 live spots = tag_spots(game.mountain, game.cliff)
 
-pub live picture = if game.play.is_solved() and @is_at_rest { history() } else { puzzle() }
-
-fn history() -> Picture {
-  Picture { ..picture_at(game.mountain.site, replay.cue), drift: game.motion.drift }
+pub live picture = Picture {
+  ..if game.play.is_solved() and @is_at_rest { history() } else { puzzle() },
+  drift: game.motion.drift + effects.shake,
+  puffs: effects.puffs,
 }
+
+fn history() -> Picture { picture_at(game.mountain.site, replay.cue) }
 
 fn puzzle() -> Picture {
   Picture {
     slips: game.motion.slips,
     looks: List.filled_by(game.cliff.faults.size, crack => look_of(crack)),
-    drift: game.motion.drift,
     tags: if @is_at_rest { tags() } else { [] },
     arrows_on: if game.play.hand() is none { game.play.loose_crack() } else { none },
   }

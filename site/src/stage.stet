@@ -1,5 +1,6 @@
 // The canvas: the loop that keeps it painted, and the pointers that touch it.
 import browser
+import ./effects
 import ./game
 import ./paint/camera { Camera }
 import ./paint/picture { Picture }
@@ -75,6 +76,7 @@ fn keep_painted(canvas: HTMLCanvasElement) {
       seconds = min(now - last_frame, 250.0) / 1000.0
       game.advance(seconds)
       replay.advance(seconds)
+      effects.advance(seconds)
       last_frame = now
     }
   }

@@ -48,3 +48,17 @@ test "a touch that's interrupted puts the block back" {
   wait(3s)
   expect column(tab, 800.0, 420.0) == before
 }
+
+test "a broken crack turns red and shakes the ground, which then settles where it was" {
+  tab = open_game("/?cliff=2")
+  before = column(tab, 100.0, 330.0)
+  tab.click("Crack B")
+  wait(200ms)
+  expect column(tab, 100.0, 330.0) != before
+  wait(1s)
+  expect column(tab, 100.0, 330.0) == before
+
+  // The crack's upper piece has been carried from (400, 430) to (373, 457), and this is further up
+  // it.
+  expect color(tab, 323.0, 337.0).r > 200
+}

@@ -2,7 +2,7 @@
 import ../paint/ancient { Ground }
 import ../paint/cracks { Look }
 import ../paint/picture { Picture, Walker }
-import ../world/land { mud_top }
+import ../world/land { mud_top, pace }
 import ../world/site { Site }
 import ./anatomy { anatomy_of }
 import ./gait { trail_end }
@@ -24,6 +24,14 @@ pub fn picture_at(site: Site, cue: Cue) -> Picture {
     walker: walker_at(cue),
     gilded_to: gilded_to(site, cue),
   }
+}
+
+pub fn is_quaking(cue: Cue) -> Bool { cue.act is :quake(_) and 0.2 < cue.progress < 0.65 }
+
+// The number of the last print that the creature has made, while it's on its stroll.
+pub fn footfalls_at(site: Site, cue: Cue) -> Int? {
+  if cue.act != :stroll { return none }
+  ((try ground_at(site, cue)).trail_end / pace).floor().to_int()
 }
 
 fn between(from: F64, to: F64, share: F64) -> F64 { from + (to - from) * share }

@@ -9,6 +9,7 @@ import ./ancient { Ground }
 import ./camera { Camera }
 import ./cracks { Look, Tag, paint_arrows, paint_crack, paint_tag }
 import ./creature { paint_creature, paint_ghost }
+import ./dust { Puff }
 import ./fossils { paint_footprint }
 import ./drawing { Pen, draw_at, fill_disc, frame }
 import ./plates { Plates }
@@ -24,6 +25,7 @@ pub data Picture {
   drift: Vector = Vector {},
   tags: List<Tag> = [],
   arrows_on: Int? = none,
+  puffs: List<Puff> = [],
   ground: Ground? = none,
   walker: Walker? = none,
   gilded_to: F64? = none,
@@ -40,6 +42,7 @@ pub fn Picture.paint(self, pen: Pen, camera: Camera, mountain: Mountain, plates:
   plates.sky.stamp(pen)
   pen.global_composite_operation = :source_over
   draw_at(pen, @drift, () => {
+    for puff in @puffs { puff.paint(pen, mountain, @slips) }
     if @arrows_on is some(crack) { paint_arrows(pen, mountain.site.faults[crack], zoom) }
     for tag in @tags { paint_tag(pen, tag, zoom) }
     if @gilded_to is some(end) { paint_gilded_trail(pen, mountain, plates.mountain.area, end) }
