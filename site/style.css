@@ -42,7 +42,8 @@
 .game nav button { border-color: transparent; background: rgb(28 16 22 / 0.6) }
 .game nav button:hover { background: var(--ink) }
 
-.game > canvas { width: 100%; height: 100%; touch-action: none; user-select: none; outline: none }
+.game > canvas { width: 100%; height: 100%; touch-action: none; user-select: none }
+.game > canvas:focus-visible { outline: 2px solid rgb(255 209 102 / 0.4); outline-offset: -2px }
 canvas.loose { cursor: grab }
 canvas.pointing:not(.loose) { cursor: pointer }
 canvas.held { cursor: grabbing }
@@ -84,6 +85,8 @@ canvas.held { cursor: grabbing }
 .stars .earned svg { color: var(--gold); fill: var(--gold) }
 
 dialog { background: #271820; color: var(--paper) }
+dialog h2 { font: 700 1.5rem var(--font-heading) }
+dialog.help { width: min(34rem, 100vw - 1.5rem); max-width: none }
 dialog.atlas { width: min(46rem, 100vw - 1.5rem); max-width: none }
 
 @media (max-width: 1080px) and (min-height: 521px) {
@@ -91,6 +94,10 @@ dialog.atlas { width: min(46rem, 100vw - 1.5rem); max-width: none }
   .words { flex: none }
   .score { justify-content: center }
   .tools { flex-wrap: wrap; justify-content: center }
+  .epilogue { display: grid; grid-template-columns: 1fr auto; align-content: space-evenly; text-align: start }
+  .epilogue .words { grid-area: 1 / 1 / 2 / -1 }
+  .epilogue .score { justify-content: start }
+  .epilogue .tools { flex-wrap: nowrap }
 }
 
 /* The tools keep their names for a screen reader, where there's only room for their icons. */
@@ -105,6 +112,8 @@ dialog.atlas { width: min(46rem, 100vw - 1.5rem); max-width: none }
 @media (max-width: 640px) and (min-height: 521px) {
   .bar { height: 12.5rem; padding: 0 0.75rem }
   .words [role=status] { display: grid; place-content: center; min-height: 3.75em }
+  .epilogue .score { flex-direction: column; gap: 0 }
+  .epilogue .tools { gap: 0.4rem }
   .tools .cracks { width: 100%; justify-content: center }
 }
 
@@ -113,5 +122,11 @@ dialog.atlas { width: min(46rem, 100vw - 1.5rem); max-width: none }
   .words [role=status] { font-size: 0.8rem }
   .score { margin: 0; font-size: 0.7rem }
   .tools { gap: 0.5rem }
+  .verdict h3 { font-size: 1.1rem }
   .cracks button { width: 1.8rem; height: 1.8rem }
+}
+
+/* On a small phone that's held sideways, the letters on the cliff have to do. */
+@media (max-width: 800px) and (max-height: 520px) {
+  .tools .cracks { display: none }
 }

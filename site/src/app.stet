@@ -3,12 +3,13 @@ import icons { Icon }
 import ./atlas { Atlas }
 import ./epilogue { Epilogue }
 import ./game
+import ./help { Help }
 import ./keys
 import ./sound
 import ./stage { Stage }
 import ./toolbar { Toolbar }
 
-type Sheet = atlas
+type Sheet = atlas | help
 
 var open_sheet: Sheet? = none
 
@@ -32,6 +33,7 @@ view Page() {
     <Stage/>
     if game.play.is_solved() { <Epilogue/> } else { <Toolbar/> }
     if @open_sheet == :atlas { <Atlas on.close={@open_sheet = none}/> }
+    if @open_sheet == :help { <Help on.close={@open_sheet = none}/> }
   </main>
 }
 
@@ -46,6 +48,9 @@ view Menu() {
       on.click={sound.toggle()}
     >
       if sound.is_muted { <Icon name={icons.volume_x}/> } else { <Icon name={icons.volume_2}/> }
+    </button>
+    <button class="icon" aria-label="How to play" on.click={@open_sheet = :help}>
+      <Icon name={icons.circle_help}/>
     </button>
   </nav>
 }

@@ -1,5 +1,6 @@
-import test_tabs { css, open_blank_tab, wait }
-import ./helpers { drag, open_game, remark, score, site_name, slide, stars }
+import test_tabs { BrowserTab, css, open_blank_tab, wait }
+import ./helpers { drag, mend, open_game, remark, score, site_name, slide, stars }
+import ./world/charted { charted }
 
 with test_tabs
 
@@ -89,4 +90,33 @@ test "the sound stays off after a reload" {
   tab.click("Turn sound off")
   tab.reload()
   expect tab.is_visible("Turn sound on")
+}
+
+test "the help opens, lists the keys, and closes" {
+  tab = open_game()
+  tab.click("How to play")
+  tab.click("Keys")
+  expect tab.is_visible("Slide the right block up")
+  tab.click("Close")
+  expect tab.count(css("dialog")) == 0
+}
+
+test "the bar's controls fit on the screen, before and after the cliff is mended" {
+  set_time_limit(120s)
+  (width, height) = each((360, 640), (667, 375), (820, 1100), (1100, 700))
+  tab = open_game("/?cliff=9")
+  tab.resize(width, height)
+  expect bar_fits(tab)
+  mend(tab, charted[8])
+  expect bar_fits(tab)
+}
+
+fn bar_fits(tab: BrowserTab) -> Bool {
+  bar = tab.bounding_box(css(".bar"))
+  tab.bounding_boxes(css(".bar :is(button, p, li, input)")).all(box => {
+    box.x >= 0.0
+      and box.x + box.width <= bar.width
+      and box.y >= bar.y
+      and box.y + box.height <= bar.y + bar.height
+  })
 }

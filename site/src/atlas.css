@@ -31,8 +31,8 @@ li button {
 li button:hover { background: rgb(255 255 255 / 0.13) }
 li button[aria-current] { box-shadow: 0 0 0 2px var(--gold) }
 canvas { grid-column: 1 / -1; align-self: start; width: 100%; height: auto }
-li button > span { display: grid; padding: 0.35rem 0.6rem; line-height: 1.25 }
+b { grid-column: 1 / -1; padding: 0.35rem 0.6rem 0; font-size: 0.9rem; line-height: 1.25 }
 li button :global(.stars) { padding-right: 0.6rem; font-size: 0.8rem }
-small { color: var(--faded) }
+small { padding: 0.1rem 0.6rem 0.35rem; color: var(--faded) }
 
 section { display: grid; gap: 0.5rem }

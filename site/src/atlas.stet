@@ -75,7 +75,8 @@ view Card(chapter: Chapter, on.choose) {
       height="250"
       on.mount={await paint_thumbnail(element, chapter)}
     ></canvas>
-    <span><b>{@site.name}</b><small>{@site.faults.size.with_noun("fault", "faults")}</small></span>
+    <b>{@site.name}</b>
+    <small>{@site.faults.size.with_noun("fault", "faults")}</small>
     <StarRow stars={@stars}/>
   </button>
 }
