@@ -120,3 +120,8 @@ fn bar_fits(tab: BrowserTab) -> Bool {
       and box.y + box.height <= bar.y + bar.height
   })
 }
+
+test "random clicks and keys never break the page" {
+  set_time_limit(120s)
+  open_game("/?cliff=4").run_random_steps(60)
+}

@@ -20,7 +20,7 @@ var drift_at_press = Vector {}
 
 pub live cliff = @play.attempt.cliff
 pub live cracks_by_letter = lettering(@mountain)
-pub live is_nudged = @play.hand() is none and (@play.grip?.steps() else 0) != 0
+pub live is_nudged = @play.hand() is none and @play.is_pulled()
 
 pub fn letter_of(crack: Int) -> Text {
   position = @cracks_by_letter.find(crack) else panic("every crack has a letter")
@@ -43,7 +43,7 @@ pub fn press(touch: Touch) {
 
 pub fn move(touch: Touch) {
   @play.drag(touch.pointer, touch.at - @drift_at_press)
-  @hovered = if @play.hand() is none { crack_under(touch) } else { none }
+  @hovered = if @play.hand() is none and not @play.is_solved() { crack_under(touch) } else { none }
 }
 
 pub fn release(touch: Touch) { @play.release(touch.pointer, crack_under(touch)) }
@@ -55,7 +55,11 @@ pub fn let_go() { @play.let_go() }
 pub fn undo() { @play.undo() }
 pub fn hint() { @play.hint() }
 
-pub fn start_over() { @play = Play(@mountain.site.faults) }
+pub fn start_over() {
+  @play = Play(@mountain.site.faults)
+  @motion = Motion { slips: @play.shown_slips() }
+  @hovered = none
+}
 
 // A link can name a cliff. Otherwise the player goes on from where they'd got to.
 fn first_place() -> Place {
@@ -65,9 +69,7 @@ fn first_place() -> Place {
 pub fn go_to(destination: Place) {
   @place = destination
   @mountain = Mountain(destination.site())
-  @play = Play(@mountain.site.faults)
-  @motion = Motion { slips: @play.shown_slips() }
-  @hovered = none
+  start_over()
   router.replace("?cliff={destination.code()}")
 }
 

@@ -1,5 +1,5 @@
 import test_tabs { css, wait }
-import ./helpers { color, column, drag, mismatches, open_game, pixel, point }
+import ./helpers { color, column, drag, mismatches, open_game, pixel, point, score, stars }
 
 with test_tabs
 
@@ -61,4 +61,25 @@ test "a broken crack turns red and shakes the ground, which then settles where i
   // The crack's upper piece has been carried from (400, 430) to (373, 457), and this is further up
   // it.
   expect color(tab, 323.0, 337.0).r > 200
+}
+
+test "a drag is dropped if the window loses the focus" {
+  tab = open_game()
+  point(tab, 540.0, 430.0)
+  tab.pointer_down()
+  point(tab, 510.0, 358.0)
+  tab.hide()
+  tab.show()
+  tab.pointer_up()
+  expect score(tab) == ["1 break in the trail", "0 slides, par 1"]
+}
+
+test "a finger can mend a cliff on a phone" {
+  tab = open_game()
+  tab.resize(390, 780, pixel_ratio: 3.0)
+  (from, to) = (pixel(tab, 550.0, 430.0), pixel(tab, 520.0, 358.0))
+  tab.finger_down(css("#cliff"), from.0, from.1)
+  tab.finger_move(css("#cliff"), to.0, to.1)
+  tab.finger_up()
+  expect stars(tab) == "3 of 3 stars"
 }

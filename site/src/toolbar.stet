@@ -80,7 +80,7 @@ fn describe_play() -> Text {
     :mended(crack) => "{name(crack)} is mended. Which crack runs straight now?"
     :misaligned(crack) => "{name(crack)} isn't home yet. Look for stripes and fossils that match."
     :undone => "That slide is undone, though it still counts."
-    :missed => "Take hold of the rock at a crack, or at its letter."
+    :missed => "Pick a crack first, by touching it or pressing its letter."
   }
 }
 

@@ -19,7 +19,7 @@ test "a drag says how far it has gone, and counts as a slide when it's let go" {
 test "a drag that misses every crack moves nothing, and says what to do" {
   tab = open_game()
   drag(tab, (800.0, 430.0), (-30.0, -72.0))
-  expect remark(tab) == "Take hold of the rock at a crack, or at its letter."
+  expect remark(tab) == "Pick a crack first, by touching it or pressing its letter."
   expect score(tab)[1] == "0 slides, par 1"
 }
 

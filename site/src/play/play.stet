@@ -111,6 +111,7 @@ pub fn Play.release(edit self, pointer: Int, under: Int?) {
 
 // Moves the block on the right of the picked crack down by some steps, and keeps hold of it.
 pub fn Play.nudge(edit self, steps: Int) {
+  if @picked is none { @news = :missed }
   crack = @loose_crack() else return
   if @hand() is not none { return }
   if @grip is none { @take_hold(crack, none) }
@@ -131,12 +132,15 @@ pub fn Play.let_go(edit self) {
 // The block that's held goes back to where it was, and no slide is counted.
 pub fn Play.put_back(edit self) { @grip = none }
 
-pub fn Play.can_undo(self) -> Bool { @grip is not none or @attempt.can_undo() }
+// Whether a block is being held away from where it was.
+pub fn Play.is_pulled(self) -> Bool { (@grip?.steps() else 0) != 0 }
+
+pub fn Play.can_undo(self) -> Bool { @is_pulled() or @attempt.can_undo() }
 
 pub fn Play.undo(edit self) {
-  if @grip is not none {
-    @put_back()
-  } else if @attempt.undo() {
+  was_pulled = @is_pulled()
+  @put_back()
+  if not was_pulled and @attempt.undo() {
     @picked = none
     @news = :undone
   }

@@ -63,6 +63,26 @@ test "several nudges make one slide, which picking the next crack finishes" {
   expect play.attempt.slides == 1 and play.news == :picked(0) and not play.attempt.has_stumbled
 }
 
+test "undo puts back a block that's held, unless it's already where it was" {
+  var play = crossed()
+  play.pick(1)
+  play.nudge(1)
+  play.let_go()
+  play.nudge(1)
+  play.undo()
+  expect play.shown_slips() == [2.0, 4.0]
+  play.nudge(1)
+  play.nudge(-1)
+  play.undo()
+  expect play.shown_slips() == [2.0, 3.0]
+}
+
+test "a nudge with no crack picked asks for one" {
+  var play = crossed()
+  play.nudge(1)
+  expect play.news == :missed and play.grip is none
+}
+
 type Crack = Int where 0 <= it <= 1
 
 type Move =
