@@ -125,3 +125,12 @@ test "random clicks and keys never break the page" {
   set_time_limit(120s)
   open_game("/?cliff=4").run_random_steps(60)
 }
+
+test "pressing a crack that a nudge has just straightened picks that crack" {
+  tab = open_game("/?cliff=2")
+  tab.press("a")
+  for _ in 0..3 { tab.press("down") }
+  wait(1s)
+  drag(tab, (445.0, 526.0), (-30.0, -72.0))
+  expect stars(tab) == "3 of 3 stars"
+}

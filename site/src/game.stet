@@ -37,7 +37,11 @@ fn crack_under(touch: Touch) -> Int? {
 }
 
 pub fn press(touch: Touch) {
-  if @play.hand() is none { @drift_at_press = @motion.drift }
+  if @play.hand() is not none { return }
+
+  // A block that's been nudged is let go first, so that the cracks are found where they're drawn.
+  @play.let_go()
+  @drift_at_press = @motion.drift
   @play.press(touch.pointer, touch.at - @drift_at_press, crack_under(touch))
 }
 
