@@ -20,9 +20,14 @@ pub fn Attempt.par(self) -> Size { @cliff.faults.size }
 // Returns false if nothing moved. A cliff that's been mended stays mended.
 pub fn Attempt.slide(edit self, crack: Int, steps: Int) -> Bool {
   require 0 <= crack < @cliff.faults.size
-  claim if result { old @cliff.is_unbroken(crack) and @slides == old @slides + 1 }
-  claim if not result { @cliff == old @cliff and @slides == old @slides }
-  claim if old @cliff.is_whole() { not result }
+  spec may_slide = old @cliff.is_unbroken(crack) and -6 <= old @cliff.slips[crack] + steps <= 6
+  claim result == (may_slide and steps != 0 and not old @cliff.is_whole())
+  claim if result { @cliff.slips[crack] == old @cliff.slips[crack] + steps }
+  claim if result {
+    @slides == old @slides + 1
+  } else {
+    @cliff == old @cliff and @slides == old @slides
+  }
 
   before = copy @cliff
   if steps == 0 or @cliff.is_whole() or not @cliff.slide(crack, steps) { return false }

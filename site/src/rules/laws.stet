@@ -1,6 +1,7 @@
 // What the rules mean for the rock itself. Each law is proved for every cliff and every grain in
 // it, and none of this file is built into the page.
 import ./cliff { Cliff }
+import ./fault { Fault }
 import ./grains {
   Spot, after_quakes, block_of, carry, clearance, place, place_after, shear, side_of,
 }
@@ -12,6 +13,13 @@ spec fn try_slide(before: Cliff, crack: Int, steps: Int) -> (Cliff, Bool) {
   var after = before
   has_slid = after.slide(crack, steps)
   (after, has_slid)
+}
+
+// A new cliff has every grain where the earthquakes left it.
+pub proof fn a_new_cliff_is_as_the_quakes_left_it(faults: [Fault], grain: Spot) {
+  claim place(Cliff(faults), grain) == after_quakes(faults, faults.size, grain)
+
+  nothing_is_undone(Cliff(faults), faults.size, grain)
 }
 
 // A crack that the rules call unbroken is one straight line, with all of one block on its left and
@@ -96,4 +104,12 @@ proof fn nothing_has_moved(cliff: Cliff, count: Int, grain: Spot) {
   claim place_after(cliff, count, grain) == grain
 
   if count > 0 { nothing_has_moved(cliff, count - 1, grain) }
+}
+
+proof fn nothing_is_undone(cliff: Cliff, count: Int, grain: Spot) {
+  require 0 <= count <= cliff.faults.size
+  require every i in 0..cliff.faults.size { cliff.slips[i] == cliff.faults[i].throw }
+  claim place_after(cliff, count, grain) == after_quakes(cliff.faults, count, grain)
+
+  if count > 0 { nothing_is_undone(cliff, count - 1, grain) }
 }
