@@ -32,8 +32,8 @@ pub fn wild_site(seed: WildSeed, count: FaultCount) -> Site {
   }
 
   while site.faults.size < count {
-    // At a dead end, the last fault is taken out to make room for another.
-    if not add_fault(edit site, edit rng) { _ = site.faults.pop() }
+    // A dead end can be due to any of the faults, so it's quickest to start again.
+    if not add_fault(edit site, edit rng) { site.faults.clear() }
   }
 
   site
@@ -64,7 +64,8 @@ fn random_fault(edit rng: random.Rng) -> Fault {
 }
 
 test "a wild cliff is fair, and has the faults that were asked for" {
-  seed = each(0, 1, 4242, 99_999)
+  // With seven faults, 87978 begins with a few that hardly any others can follow.
+  seed = each(0, 1, 4242, 87_978, 99_999)
   count = each(2..=7)
   site = wild_site(seed, count)
   expect site.faults.size == count and is_fair(Mountain(site))
