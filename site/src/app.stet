@@ -1,5 +1,6 @@
 // Mend the Broken Mountain: a puzzle in which faults are undone, latest break first.
 import icons { Icon }
+import widgets/tooltips
 import ./atlas { Atlas }
 import ./epilogue { Epilogue }
 import ./game
@@ -34,6 +35,7 @@ view Page() {
     if game.play.is_solved() { <Epilogue/> } else { <Toolbar/> }
     if @open_sheet == :atlas { <Atlas on.close={@open_sheet = none}/> }
     if @open_sheet == :help { <Help on.close={@open_sheet = none}/> }
+    <tooltips.Tooltips/>
   </main>
 }
 
@@ -45,11 +47,17 @@ view Menu() {
     <button
       class="icon"
       aria-label={if sound.is_muted { "Turn sound on" } else { "Turn sound off" }}
+      data-tip="Sound"
       on.click={sound.toggle()}
     >
       if sound.is_muted { <Icon name={icons.volume_x}/> } else { <Icon name={icons.volume_2}/> }
     </button>
-    <button class="icon" aria-label="How to play" on.click={@open_sheet = :help}>
+    <button
+      class="icon"
+      aria-label="How to play"
+      data-tip="How to play"
+      on.click={@open_sheet = :help}
+    >
       <Icon name={icons.circle_help}/>
     </button>
   </nav>

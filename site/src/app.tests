@@ -1,5 +1,5 @@
 import test_tabs { BrowserTab, css, open_blank_tab, wait }
-import ./helpers { drag, mend, open_game, remark, score, site_name, slide, stars }
+import ./helpers { drag, mend, open_game, point, remark, score, site_name, slide, stars }
 import ./world/charted { charted }
 
 with test_tabs
@@ -132,5 +132,26 @@ test "pressing a crack that a nudge has just straightened picks that crack" {
   for _ in 0..3 { tab.press("down") }
   wait(1s)
   drag(tab, (445.0, 526.0), (-30.0, -72.0))
+  expect stars(tab) == "3 of 3 stars"
+}
+
+test "the last charted cliff leads on to a wild one" {
+  set_time_limit(120s)
+  tab = open_game("/?cliff=9")
+  mend(tab, charted[8])
+  tab.click("Next cliff")
+  expect tab.address().starts_with("/?cliff=5-") and score(tab)[1] == "0 slides, par 5"
+}
+
+test "a block can be dragged while the cliff is still settling from the last slide" {
+  tab = open_game("/?cliff=2")
+
+  // This leaves the picture 27 to the left and 27 down, so crack B is at (413, 553) for now.
+  point(tab, 610.0, 330.0)
+  tab.pointer_down()
+  point(tab, 556.0, 384.0)
+  wait(400ms)
+  tab.pointer_up()
+  drag(tab, (420.0, 553.0), (-30.0, -72.0))
   expect stars(tab) == "3 of 3 stars"
 }

@@ -25,7 +25,11 @@ pub view Toolbar() {
         <button class="ghost" disabled={not game.play.can_undo()} on.click={game.undo()}>
           <Icon name={icons.undo_2}/><span>"Undo"</span>
         </button>
-        <button class="ghost" on.click={game.hint()}>
+        <button
+          class="ghost"
+          data-tip="Shows the latest break, and costs a star"
+          on.click={game.hint()}
+        >
           <Icon name={icons.lightbulb}/><span>"Hint"</span>
         </button>
         <button class="ghost" on.click={game.start_over()}>
@@ -56,10 +60,22 @@ view SlideButtons() {
   live is_stuck = game.play.loose_crack() is none
 
   <div role="group" aria-label="The block on the right">
-    <button class="icon" aria-label="Slide up" disabled={@is_stuck} on.click={game.nudge(-1)}>
+    <button
+      class="icon"
+      aria-label="Slide up"
+      data-tip="Slide the right block up"
+      disabled={@is_stuck}
+      on.click={game.nudge(-1)}
+    >
       <Icon name={icons.arrow_up}/>
     </button>
-    <button class="icon" aria-label="Slide down" disabled={@is_stuck} on.click={game.nudge(1)}>
+    <button
+      class="icon"
+      aria-label="Slide down"
+      data-tip="Slide the right block down"
+      disabled={@is_stuck}
+      on.click={game.nudge(1)}
+    >
       <Icon name={icons.arrow_down}/>
     </button>
     <button class="primary" disabled={not game.is_nudged} on.click={game.let_go()}>"Let go"</button>
