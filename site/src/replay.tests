@@ -1,5 +1,5 @@
 import test_tabs { BrowserTab, TestColor, wait }
-import ./helpers { color, colors, mend, open_game, remark, site_name, stars }
+import ./helpers { color, colors, column, mend, open_game, remark, site_name, stars }
 import ./world/charted { charted }
 import ./world/land { Land }
 
@@ -94,4 +94,15 @@ test "for someone who wants less motion, the replay waits at its end" {
   tab.set_reduced_motion(true)
   mend(tab, charted[0])
   expect tab.is_visible("Play") and tab.value("History") == "100"
+}
+
+test "the replay's earthquakes leave the rock just as the puzzle had it" {
+  tab = open_game("/?cliff=2")
+  broken = [150.0, 480.0, 850.0].map(x => column(tab, x, 220.0))
+  mend(tab, charted[1])
+  wait(3s)
+
+  // That's 28.3 of the 34.8 seconds, as the second earthquake ends.
+  scrub(tab, "81.3")
+  expect [150.0, 480.0, 850.0].map(x => column(tab, x, 220.0)) == broken
 }

@@ -1,5 +1,9 @@
 import test_tabs { css, wait }
 import ./helpers { color, column, drag, mismatches, open_game, pixel, point, score, stars }
+import ./play/tags { tag_spots }
+import ./rules/cliff { Cliff }
+import ./world/charted { charted }
+import ./world/mountain { Mountain }
 
 with test_tabs
 
@@ -82,4 +86,15 @@ test "a finger can mend a cliff on a phone" {
   tab.finger_move(css("#cliff"), to.0, to.1)
   tab.finger_up()
   expect stars(tab) == "3 of 3 stars"
+}
+
+test "each crack has its tag, and the picked one's is lit" {
+  tab = open_game("/?cliff=2")
+  tab.press("b")
+  wait(1s)
+
+  // Each point is inside a tag, to the right of its letter. Crack B is the older.
+  site = charted[1]
+  spots = tag_spots(Mountain(site), Cliff(site.faults)).filter_map(spot => spot)
+  expect spots.map(spot => color(tab, spot.x + 9.0, spot.y).r) == [255, 28]
 }
