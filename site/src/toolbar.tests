@@ -1,5 +1,5 @@
 import test_tabs { wait }
-import ./helpers { column, drag, open_game, point, remark, score, slide }
+import ./helpers { column, drag, open_game, point, remark, score, slide, stars }
 
 with test_tabs
 
@@ -17,10 +17,16 @@ test "a drag says how far it has gone, and counts as a slide when it's let go" {
 }
 
 test "a drag that misses every crack moves nothing, and says what to do" {
-  tab = open_game()
+  tab = open_game("/?cliff=2")
   drag(tab, (800.0, 430.0), (-30.0, -72.0))
   expect remark(tab) == "Pick a crack first, by touching it or pressing its letter."
-  expect score(tab)[1] == "0 slides, par 1"
+  expect score(tab)[1] == "0 slides, par 2"
+}
+
+test "where there's only one crack, a block can be dragged from anywhere" {
+  tab = open_game()
+  drag(tab, (800.0, 430.0), (-30.0, -72.0))
+  expect stars(tab) == "3 of 3 stars"
 }
 
 test "the buttons move a block only once its crack is picked" {

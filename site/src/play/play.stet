@@ -71,6 +71,9 @@ pub fn Play.press(edit self, pointer: Int, point: Vector, under: Int?) {
   @let_go()
   if @is_solved() { return }
   if under is some(crack) and @would_switch_to(crack) { @pick(crack) }
+
+  // With only one crack there's nothing to choose, so a newcomer can drag the rock from anywhere.
+  if @attempt.cliff.faults.size == 1 { @pick(0) }
   if @loose_crack() is some(crack) {
     side: Side = if distance_from(@attempt.cliff.faults[crack], point) >= 0.0 {
       :right
