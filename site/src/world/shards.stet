@@ -70,7 +70,7 @@ fn cut(outline: [Edge], crack: Int, depth: fn(Vector) -> F64) -> List<Edge> {
   var kept = List<Edge>()
   for edge in outline {
     (from, to) = (edge.line.from, edge.line.to)
-    (start, end) = (depth(from), depth(to))
+    (start, end) = (without_rounding(depth(from)), without_rounding(depth(to)))
     if start > 0.0 and end > 0.0 {
       kept.push(edge)
     } else if start > 0.0 or end > 0.0 {
@@ -93,4 +93,10 @@ fn cut(outline: [Edge], crack: Int, depth: fn(Vector) -> F64) -> List<Edge> {
   }
 
   closed
+}
+
+// A corner that's on the line may seem a hair to one side of it, and that hair mustn't become a
+// shard.
+fn without_rounding(depth: F64) -> F64 {
+  if depth.abs() < 1e-6 { 0.0 } else { depth }
 }

@@ -61,3 +61,17 @@ test "two faults that cross make four shards, and two that are parallel make thr
   expect shatter(faults_of([first, Quake { ..first, lean: :left }])).size == 4
   expect shatter(faults_of([first, Quake { ..first, x: 600 }])).size == 3
 }
+
+test "a fault that goes through a corner, or along another fault, leaves no sliver" {
+  lines: List<(Across, Lean)> = [
+    (0, :shallow_left), (1, :right), (0, :shallow_right), (0, :shallow_right), (1, :right),
+    (0, :shallow_left),
+  ]
+
+  shards = shatter(faults_of(lines.map(((x, lean)) => Quake { x, y: 0, lean, throw: 0 })))
+  expect shards.size == 7
+  expect shards.count(shard => shard.has(Vector { x: 1.0 / 64.0, y: 1.0 / 8.0 })) == 1
+
+  star = Lean.all.map(lean => Quake { x: 333, y: 444, lean, throw: 0 })
+  expect shatter(faults_of(star)).size == 14
+}
