@@ -70,6 +70,16 @@ test "a wild cliff's link opens the same cliff for someone else" {
   expect site_name(friend) == site_name(tab) and score(friend) == score(tab)
 }
 
+test "an old link opens the same cliff in the page, so the same slides mend it" {
+  tab = open_game("/?cliff=5-4242")
+  expect site_name(tab) == "Echo Scar"
+  for (letter, steps) in [("d", 2), ("c", 3), ("e", 4), ("b", -2), ("a", 4)] {
+    slide(tab, letter, steps)
+  }
+
+  expect stars(tab) == "3 of 3 stars"
+}
+
 test "a bad link or a damaged save leads to the first cliff" {
   tab = open_blank_tab()
   tab.store(:local, "progress", `{"stars":{"1":99}}`)

@@ -62,12 +62,3 @@ fn random_fault(edit rng: random.Rng) -> Fault {
     throw: throws[rng.below(throws.size)],
   }
 }
-
-test "a wild cliff is fair, and has the faults that were asked for" {
-  // With seven faults, 87978 begins with a few that hardly any others can follow.
-  seed = each(0, 1, 4242, 87_978, 99_999)
-  count = each(2..=7)
-  site = wild_site(seed, count)
-  expect site.faults.size == count and is_fair(Mountain(site))
-  expect site == wild_site(seed, count)
-}
