@@ -68,6 +68,7 @@ Nothing tests how it sounds, and nobody has listened to it.
 | `paint/` | Everything that's drawn on the canvas |
 | the rest | The page's state and views, starting from `app.stet` |
 
-The page uses Stet's look, icons, dialogs, shortcuts, tooltips and undo. It leaves out extra/gestures
+The page uses Stet's look, icons, dialogs, shortcuts and tooltips. It leaves out extra/gestures
 and extra/zoomable, since the whole section always fits and a drag moves rock and not the view. It
-leaves out toasts, since each remark stays in the bar until the next move.
+leaves out toasts, since each remark stays in the bar until the next move. It leaves out extra/undo,
+since there's no Redo, and a claim can't see into its history to say what Undo will bring back.

@@ -1,18 +1,37 @@
 // One try at a cliff, and the stars that it earns.
-import extra/undo
-import ./cliff { Cliff }
+import ./cliff { Cliff, is_one_slide, is_slide_along }
 import ./fault { Fault }
 
 pub type Stars = Int where 0 <= it <= 3
 
+// `history` has the cliff as it was before each slide that hasn't been undone, oldest first.
 pub type Attempt {
   pub readonly cliff: Cliff,
   pub readonly slides: Int = 0,
   pub readonly has_stumbled: Bool = false,
-  history: undo.History<Cliff> = undo.History<Cliff>.new(),
+  pub readonly history: List<Cliff> = [],
+}
+  // Each cliff in the history is one slide back from the next, and none of them was whole.
+  claim every i in 1..@history.size { is_one_slide(@history[i], @history[i - 1]) }
+  claim if @history.last() is some(latest) { is_one_slide(@cliff, latest) }
+  claim every earlier in @history { not earlier.is_whole() }
+  claim every method { may_follow(old self, self) }
+
+// What holds across any one move, whichever it is. The rock moves by one slide at most, and not at
+// all once it's whole. No slide is taken off the count, and no stumble is forgiven.
+pub spec fn may_follow(before: Attempt, after: Attempt) -> Bool {
+  (after.cliff == before.cliff
+      or (is_one_slide(before.cliff, after.cliff) and not before.cliff.is_whole()))
+    and before.slides <= after.slides <= before.slides + 1
+    and (after.has_stumbled or not before.has_stumbled)
 }
 
-pub fn Attempt.new(faults: [Fault]) -> Attempt { Attempt { cliff: Cliff(faults) } }
+pub fn Attempt.new(faults: [Fault]) -> Attempt {
+  claim result.cliff == Cliff(faults) and result.history.is_empty()
+  claim result.slides == 0 and not result.has_stumbled
+
+  Attempt { cliff: Cliff(faults) }
+}
 
 // A cliff can always be mended with one slide for each fault.
 pub fn Attempt.par(self) -> Size { @cliff.faults.size }
@@ -23,32 +42,50 @@ pub fn Attempt.slide(edit self, crack: Int, steps: Int) -> Bool {
   spec may_slide = old @cliff.is_unbroken(crack) and -6 <= old @cliff.slips[crack] + steps <= 6
   claim result == (may_slide and steps != 0 and not old @cliff.is_whole())
   claim if result { @cliff.slips[crack] == old @cliff.slips[crack] + steps }
+  claim if result { is_slide_along(crack, old @cliff, @cliff) }
   claim if result {
-    @slides == old @slides + 1
+    @slides == old @slides + 1 and @history == old @history + [old @cliff]
   } else {
-    @cliff == old @cliff and @slides == old @slides
+    self == old self
   }
+
+  claim @has_stumbled == old @has_stumbled
 
   before = copy @cliff
   if steps == 0 or @cliff.is_whole() or not @cliff.slide(crack, steps) { return false }
-  @history.record(before)
+  prove is_slide_along(crack, @cliff, before)
+  @history.push(before)
   @slides += 1
   true
 }
 
-pub fn Attempt.can_undo(self) -> Bool { @history.can_undo() and not @cliff.is_whole() }
+pub fn Attempt.can_undo(self) -> Bool { not @history.is_empty() and not @cliff.is_whole() }
 
 // The rock goes back, but the slide still counts.
-pub fn Attempt.undo(edit self) -> Bool { @can_undo() and @history.undo(edit @cliff) }
+pub fn Attempt.undo(edit self) -> Bool {
+  claim result == (old @history.size > 0 and not old @cliff.is_whole())
+  claim if result { @history + [@cliff] == old @history } else { self == old self }
+  claim @slides == old @slides and @has_stumbled == old @has_stumbled
+  claim @cliff.is_whole() == old @cliff.is_whole()
+
+  if not @can_undo() { return false }
+  @cliff = @history.pop() else panic("there's a slide to undo")
+  true
+}
 
 // The player has picked a crack that was broken, or has asked for a hint.
-pub fn Attempt.stumble(edit self) { @has_stumbled = true }
+pub fn Attempt.stumble(edit self) {
+  claim self == Attempt { ..old self, has_stumbled: true }
+
+  @has_stumbled = true
+}
 
 pub fn Attempt.is_within_par(self) -> Bool { @slides <= @par() }
 
 // One star is for mending the cliff, one for wasting no slide, and one for never stumbling.
 pub fn Attempt.stars(self) -> Stars {
   claim (result > 0) == @cliff.is_whole()
+  claim (result == 1) == (@cliff.is_whole() and @slides > @cliff.faults.size and @has_stumbled)
   claim (result == 3) == (@cliff.is_whole() and @slides <= @cliff.faults.size and not @has_stumbled)
 
   if not @cliff.is_whole() { return 0 }

@@ -28,6 +28,14 @@ test "undo puts the rock back, but the slide still counts" {
   expect attempt.slides == 2 and not attempt.can_undo()
 }
 
+test "undo doesn't forgive a stumble, whether it came before the slide or after" (is_first: Bool) {
+  var attempt = two_faults()
+  if is_first { attempt.stumble() }
+  expect attempt.slide(1, 1)
+  if not is_first { attempt.stumble() }
+  expect attempt.undo() and attempt.has_stumbled
+}
+
 test "a slide that's refused or goes nowhere isn't counted" {
   var attempt = two_faults()
   expect not attempt.slide(0, -2) and not attempt.slide(1, 0)

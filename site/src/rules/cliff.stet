@@ -60,6 +60,21 @@ pub fn Cliff.slide(edit self, crack: Int, steps: Int) -> Bool {
   true
 }
 
+// Whether `after` is what a slide along `crack` makes of `before`. The rest of the game claims this
+// of each thing that moves the rock, and laws.stet proves that it means a call of `slide`.
+pub spec fn is_slide_along(crack: Int, before: Cliff, after: Cliff) -> Bool {
+  after.faults == before.faults
+    and 0 <= crack < before.faults.size
+    and before.is_unbroken(crack)
+    and every other in 0..before.faults.size {
+      other == crack or after.slips[other] == before.slips[other]
+    }
+}
+
+pub spec fn is_one_slide(before: Cliff, after: Cliff) -> Bool {
+  any crack in 0..before.faults.size { is_slide_along(crack, before, after) }
+}
+
 pub fn Cliff.is_whole(self) -> Bool { @slips.all(slip => slip == 0) }
 
 // The youngest fault that's still to be undone. It can always slide, so nobody is ever stuck.
@@ -67,6 +82,10 @@ pub fn Cliff.latest_break(self) -> Int? {
   claim (result is none) == @is_whole()
   claim if result is some(crack) {
     0 <= crack < @faults.size and @slips[crack] != 0 and @is_unbroken(crack)
+  }
+
+  claim if result is some(crack) {
+    every younger in crack + 1..@faults.size { @slips[younger] == 0 }
   }
 
   @slips.find_last_where(slip => slip != 0)

@@ -1,6 +1,6 @@
 // What the rules mean for the rock itself. Each law is proved for every cliff and every grain in
 // it, and none of this file is built into the page.
-import ./cliff { Cliff }
+import ./cliff { Cliff, is_slide_along }
 import ./fault { Fault }
 import ./grains {
   Spot, after_quakes, block_of, carry, clearance, place, place_after, shear, side_of,
@@ -13,6 +13,13 @@ spec fn try_slide(before: Cliff, crack: Int, steps: Int) -> (Cliff, Bool) {
   var after = before
   has_slid = after.slide(crack, steps)
   (after, has_slid)
+}
+
+// Attempt and Play claim that the rock only ever moves by `is_slide_along`. That's just what a
+// slide does, so the laws below hold for every move in the game, including Undo.
+pub proof fn every_move_is_a_slide(before: Cliff, after: Cliff, crack: Int) {
+  require is_slide_along(crack, before, after)
+  claim try_slide(before, crack, after.slips[crack] - before.slips[crack]) == (after, true)
 }
 
 // A new cliff has every grain where the earthquakes left it.
