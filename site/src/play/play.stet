@@ -1,5 +1,6 @@
 // What each thing that the player does comes to: picking a crack, pulling a block and letting go.
-import ../rules/attempt { Attempt }
+import ../rules/attempt { Attempt, may_follow }
+import ../rules/cliff { Cliff, is_slide_along }
 import ../rules/fault { Fault, Side }
 import ../world/shards { distance_from }
 import ../world/vector { Vector }
@@ -22,10 +23,52 @@ pub type Play {
   pub readonly grip: Grip? = none,
   pub readonly news: News = :arrived,
 }
+  claim if @picked is some(crack) {
+    0 <= crack < @attempt.cliff.faults.size and not @attempt.cliff.is_whole()
+  }
+  // A block is only ever held at the picked crack, while that's unbroken, and from where it lies.
+  claim if @grip is some(grip) {
+    @picked == grip.crack
+      and @attempt.cliff.is_unbroken(grip.crack)
+      and grip.from == @attempt.cliff.slips[grip.crack]
+      and grip.lean == @attempt.cliff.faults[grip.crack].lean
+  }
+  claim every method { may_follow(old @attempt, @attempt) }
+  // Only a hint, or one of the three ways to pick a crack, can be a stumble.
+  claim every method except [hint, pick, press, release] {
+    @attempt.has_stumbled == old @attempt.has_stumbled
+  }
 
-pub fn Play.new(faults: [Fault]) -> Play { Play { attempt: Attempt(faults) } }
+// The pick that costs the third star is of a crack that's broken, and still unmended.
+spec fn is_wrong_pick(cliff: Cliff, choice: Int?) -> Bool {
+  crack = choice else return false
+  0 <= crack < cliff.faults.size and not cliff.is_unbroken(crack) and cliff.slips[crack] != 0
+}
 
-pub fn Play.is_solved(self) -> Bool { @attempt.cliff.is_whole() }
+spec fn after_letting_go(before: Play) -> Play {
+  var after = before
+  after.let_go()
+  after
+}
+
+// Whether a move let go of any block that was held, and made no other slide.
+spec fn only_lets_go(before: Play, after: Play) -> Bool {
+  (settled, now) = (after_letting_go(before).attempt, after.attempt)
+  now.cliff == settled.cliff and now.slides == settled.slides and now.history == settled.history
+}
+
+pub fn Play.new(faults: [Fault]) -> Play {
+  claim result.attempt == Attempt(faults) and result.picked is none
+
+  Play { attempt: Attempt(faults) }
+}
+
+pub fn Play.is_solved(self) -> Bool {
+  claim result == every slip in @attempt.cliff.slips { slip == 0 }
+
+  @attempt.cliff.is_whole()
+}
+
 pub fn Play.is_mended(self, crack: Int) -> Bool { @attempt.cliff.slips[crack] == 0 }
 pub fn Play.hand(self) -> Hand? { (try @grip).hand }
 
@@ -45,6 +88,16 @@ pub fn Play.shown_slips(self) -> List<F64> {
 
 // A block that's held is let go first, since the player is choosing by what they see.
 pub fn Play.pick(edit self, crack: Int) {
+  require 0 <= crack < @attempt.cliff.faults.size
+  claim if old @grip?.crack == crack {
+    identical(self, old self)
+  } else {
+    only_lets_go(old self, self)
+  }
+
+  claim @is_solved() or @picked == crack
+  claim @attempt.has_stumbled == (old @attempt.has_stumbled or is_wrong_pick(@attempt.cliff, crack))
+
   if @grip?.crack == crack { return }
   @let_go()
   if @is_solved() { return }
@@ -58,6 +111,12 @@ pub fn Play.pick(edit self, crack: Int) {
 }
 
 pub fn Play.hint(edit self) {
+  claim only_lets_go(old self, self)
+
+  // A hint always costs the star, unless letting go has mended the cliff and there's none to give.
+  claim @attempt.has_stumbled == (old @attempt.has_stumbled or not @is_solved())
+  claim @picked == @attempt.cliff.latest_break()
+
   @let_go()
   crack = @attempt.cliff.latest_break() else return
   @attempt.stumble()
@@ -67,6 +126,15 @@ pub fn Play.hint(edit self) {
 
 // A pointer goes down at a point, which may be on the crack `under`.
 pub fn Play.press(edit self, pointer: Int, point: Vector, under: Int?) {
+  spec is_free = old @hand() is none
+  claim if is_free { only_lets_go(old self, self) } else { identical(self, old self) }
+
+  // While a crack is loose, a press may be the start of a drag, so it's never a stumble.
+  spec is_choosing = is_free and after_letting_go(old self).loose_crack() is none
+  claim @attempt.has_stumbled
+    == (old @attempt.has_stumbled or (is_choosing and is_wrong_pick(@attempt.cliff, under)))
+  claim if is_free and @loose_crack() is not none { @hand()?.pointer == pointer }
+
   if @hand() is not none { return }
   @let_go()
   if @is_solved() { return }
@@ -95,17 +163,28 @@ fn Play.would_switch_to(self, crack: Int) -> Bool {
 }
 
 fn Play.take_hold(edit self, crack: Int, hand: Hand?) {
+  proved require @loose_crack() == crack
+
   from = @attempt.cliff.slips[crack]
   @grip = Grip { crack, lean: @attempt.cliff.faults[crack].lean, from, slip: F64(from), hand }
 }
 
 pub fn Play.drag(edit self, pointer: Int, point: Vector) {
+  claim @attempt == old @attempt
+  claim if old @hand()?.pointer != pointer { identical(self, old self) }
+
   if @hand()?.pointer != pointer { return }
   if edit @grip is some(grip) { grip.pull_to(point) }
 }
 
 // A pointer comes up. If it was only a tap, it picks the crack that it was on.
 pub fn Play.release(edit self, pointer: Int, under: Int?) {
+  spec is_holding = old @hand()?.pointer == pointer
+  claim if is_holding { only_lets_go(old self, self) } else { identical(self, old self) }
+  spec is_tap = is_holding and old @hand()?.has_moved == false
+  claim @attempt.has_stumbled
+    == (old @attempt.has_stumbled or (is_tap and is_wrong_pick(@attempt.cliff, under)))
+
   hand = @hand() else return
   if hand.pointer != pointer { return }
   @let_go()
@@ -114,6 +193,9 @@ pub fn Play.release(edit self, pointer: Int, under: Int?) {
 
 // Moves the block on the right of the picked crack down by some steps, and keeps hold of it.
 pub fn Play.nudge(edit self, steps: Int) {
+  claim @attempt == old @attempt
+  claim (@grip is not none) == (old @loose_crack() is not none)
+
   if @picked is none { @news = :missed }
   crack = @loose_crack() else return
   if @hand() is not none { return }
@@ -122,9 +204,21 @@ pub fn Play.nudge(edit self, steps: Int) {
 }
 
 pub fn Play.let_go(edit self) {
+  claim @grip is none
+
+  // The block is never refused, and lands where it was held.
+  claim if old @grip is some(grip) and grip.steps() != 0 {
+    is_slide_along(grip.crack, old @attempt.cliff, @attempt.cliff)
+      and @attempt.cliff.slips[grip.crack] == grip.from + grip.steps()
+      and @attempt.slides == old @attempt.slides + 1
+      and @attempt.history == old @attempt.history + [old @attempt.cliff]
+  } else {
+    @attempt == old @attempt
+  }
+
   grip = @grip.take() else return
   if not @attempt.slide(grip.crack, grip.steps()) { return }
-  if @is_mended(grip.crack) {
+  if @attempt.cliff.slips[grip.crack] == 0 {
     @picked = none
     @news = :mended(grip.crack)
   } else {
@@ -133,7 +227,11 @@ pub fn Play.let_go(edit self) {
 }
 
 // The block that's held goes back to where it was, and no slide is counted.
-pub fn Play.put_back(edit self) { @grip = none }
+pub fn Play.put_back(edit self) {
+  claim @grip is none and @attempt == old @attempt
+
+  @grip = none
+}
 
 // Whether a block is being held away from where it was.
 pub fn Play.is_pulled(self) -> Bool { (@grip?.steps() else 0) != 0 }
@@ -141,6 +239,13 @@ pub fn Play.is_pulled(self) -> Bool { (@grip?.steps() else 0) != 0 }
 pub fn Play.can_undo(self) -> Bool { @is_pulled() or @attempt.can_undo() }
 
 pub fn Play.undo(edit self) {
+  claim @grip is none and @attempt.slides == old @attempt.slides
+  claim if old @is_pulled() or not old @attempt.can_undo() {
+    @attempt == old @attempt
+  } else {
+    @attempt.history + [@attempt.cliff] == old @attempt.history
+  }
+
   was_pulled = @is_pulled()
   @put_back()
   if not was_pulled and @attempt.undo() {

@@ -83,6 +83,54 @@ test "a nudge with no crack picked asks for one" {
   expect play.news == :missed and play.grip is none
 }
 
+// Makes the two slides that mend `crossed`, or those of them that are still needed.
+fn finish(edit play: Play) {
+  for crack in [1, 0] {
+    play.pick(crack)
+    play.nudge(-play.attempt.cliff.slips[crack])
+    play.let_go()
+  }
+}
+
+test "a hint costs the third star" {
+  var play = crossed()
+  play.hint()
+  finish(edit play)
+  expect play.attempt.slides == 2 and play.attempt.stars() == 2
+}
+
+test "a hint costs nothing if the block that it lets go of mends the cliff" {
+  var play = crossed()
+  for (crack, steps) in [(1, -3), (0, -2)] {
+    play.pick(crack)
+    play.nudge(steps)
+  }
+
+  play.hint()
+  expect play.attempt.stars() == 3 and play.picked is none
+}
+
+test "undo doesn't win back the star for a wrong pick" {
+  var play = crossed()
+  play.pick(0)
+  play.pick(1)
+  play.nudge(1)
+  play.let_go()
+  play.undo()
+  expect play.news == :undone
+  finish(edit play)
+  expect play.attempt.stars() == 1
+}
+
+test "picking a mended crack costs nothing, even once it's broken" {
+  var play = crossed()
+  pull(edit play, 505.0, Vector { y: -78.0 }, 1)
+  play.pick(0)
+  play.nudge(1)
+  play.pick(1)
+  expect play.news == :refused(1) and not play.attempt.has_stumbled
+}
+
 type Crack = Int where 0 <= it <= 1
 
 type Move =
