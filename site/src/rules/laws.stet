@@ -82,7 +82,7 @@ pub proof fn a_whole_cliff_has_every_grain_home(cliff: Cliff, grain: Spot) {
 
 // The rest are the inductions that those laws rest on. Each goes through the faults, oldest first.
 
-proof fn clearance_is_kept(cliff: Cliff, crack: Int, count: Int, grain: Spot) {
+pub proof fn clearance_is_kept(cliff: Cliff, crack: Int, count: Int, grain: Spot) {
   require 0 <= crack < cliff.faults.size and 0 <= count <= cliff.faults.size
   require cliff.is_unbroken(crack)
   claim clearance(cliff.faults[crack], place_after(cliff, count, grain))
