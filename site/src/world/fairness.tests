@@ -17,9 +17,52 @@ test "a crack whose only jog is out of sight isn't fair" {
   expect not is_fair(mountain_of([fault_at(200, :steep_right, 2), fault_at(800, :steep_left, 2)]))
 }
 
+// Each unfair cliff from here on fails just one of the conditions, and most have a fair twin.
+
+test "a jog has to be 8 wide" {
+  // In some position, the widest jog that shows is 7.85 in the first, and 8.31 in the second.
+  narrow = [
+    fault_at(510, :shallow_right, -4), fault_at(750, :left, -2), fault_at(610, :steep_right, -2),
+  ]
+  wide = [
+    fault_at(510, :left, 2), fault_at(700, :shallow_left, 3), fault_at(230, :shallow_right, 1),
+  ]
+  expect not is_fair(mountain_of(narrow)) and is_fair(mountain_of(wide))
+}
+
+test "a jog needs three dots beyond it, and two are too few" {
+  expect not is_fair(mountain_of([fault_at(270, :steep_right, -2), fault_at(390, :steep_left, 3)]))
+  expect is_fair(mountain_of([fault_at(270, :steep_right, -2), fault_at(380, :steep_left, 3)]))
+}
+
+test "a crack needs twenty dots in view, and nineteen are too few" {
+  expect not is_fair(mountain_of([fault_at(980, :steep_right, -3)]))
+  expect is_fair(mountain_of([fault_at(20, :steep_left, -2)]))
+}
+
+test "two slips on one line that cancel out aren't fair, since they leave no jog" {
+  // This is the exception in `a_refused_crack_has_a_jog`.
+  faults = [fault_at(480, :right, 2), fault_at(520, :left, 3), fault_at(520, :left, -3)]
+  expect not Cliff(faults).is_unbroken(0) and not is_fair(mountain_of(faults))
+}
+
 test "parallel cracks need room between them" {
   expect is_fair(mountain_of([fault_at(400, :upright, 2), fault_at(600, :upright, 2)]))
   expect not is_fair(mountain_of([fault_at(400, :upright, 2), fault_at(420, :upright, 2)]))
+  expect is_fair(mountain_of([fault_at(400, :upright, 2), fault_at(425, :upright, 2)]))
+  expect not is_fair(mountain_of([fault_at(400, :upright, 2), fault_at(424, :upright, 2)]))
+}
+
+test "a cliff isn't fair if its trail can look whole before it's mended" {
+  // Both cracks pass between the prints at 406 and 464, so opposite slips hide each other.
+  mountain = mountain_of([fault_at(415, :upright, 2), fault_at(455, :upright, 3)])
+  expect mountain.trail_breaks([3.0, -3.0]).is_empty() and not is_fair(mountain)
+  expect is_fair(mountain_of([fault_at(415, :upright, 2), fault_at(470, :upright, 3)]))
+}
+
+test "a cliff isn't fair if its trail can break out of sight" {
+  expect not is_fair(mountain_of([fault_at(40, :shallow_right, 1)]))
+  expect is_fair(mountain_of([fault_at(140, :shallow_right, 1)]))
 }
 
 test "a crack that's outside the section isn't fair" {

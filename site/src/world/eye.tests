@@ -1,0 +1,115 @@
+// Judges whether a cliff is fair to the eye, without fairness.stet or any of its limits.
+import ../rules/cliff { Cliff }
+import ../rules/fault { Fault, Point }
+import ./charted { charted }
+import ./fairness { reachable }
+import ./land { Land }
+import ./model { home_of, place_of, right_of }
+import ./site { Site }
+import ./vector { Vector }
+import ./wild { wild_site }
+
+// Cracks are followed by a grain at every second unit of their length.
+const grain_spacing = 2.0
+
+fn is_in_view(point: Vector) -> Bool { 0.0 <= point.x <= 1000.0 and 0.0 <= point.y <= 680.0 }
+
+// Every position that a player can reach, by slides of any size.
+fn positions(site: Site) -> List<Cliff> {
+  var found: List<Cliff> = [Cliff(site.faults)], next = 0
+  while next < found.size {
+    for crack in 0..site.faults.size {
+      for steps in -12..=12 {
+        var cliff = found[next]
+        if cliff.slide(crack, steps) and not found.has(cliff) { found.push(cliff) }
+      }
+    }
+
+    next += 1
+  }
+
+  found
+}
+
+// The homes of the rock that lay a hair to the right of a crack, on the day that it formed.
+fn face_of(site: Site, land: Land, crack: Int) -> List<Vector> {
+  fault = site.faults[crack]
+  step = Vector { x: F64(fault.lean.run), y: F64(fault.lean.drop) }
+  start = Vector { x: F64(fault.through.x) + 0.001, y: F64(fault.through.y) }
+  points =
+    List.filled_by(1500, i => start + step * ((F64(i) - 749.7) * grain_spacing / step.length()))
+  points.map(point => home_of(site.faults[..crack], point)).filter(home => land.is_rock(home))
+}
+
+// What would mislead a player, in any position.
+fn flaws(site: Site) -> List<Text> {
+  land = Land(site.seed, site.bedding)
+  faces = List.filled_by(site.faults.size, crack => face_of(site, land, crack))
+  var found = List<Text>()
+  for cliff in positions(site) {
+    slips = cliff.slips.map(slip => Int(slip))
+    at = "{site.name} at {slips.map(slip => "{slip}").join(" ")}"
+    for crack, face in faces {
+      in_view = face.map(home => place_of(site.faults, slips, home)).filter(is_in_view)
+      offsets = in_view.map(point => right_of(site.faults[crack], point))
+      if F64(offsets.size) * grain_spacing < 190.0 {
+        found.push("{at}: crack {crack} hardly shows")
+      }
+
+      if cliff.is_unbroken(crack) {
+        if offsets.any(it => it.abs() > 0.01) { found.push("{at}: crack {crack} has a jog") }
+      } else if not shows_jog(offsets) {
+        found.push("{at}: crack {crack} looks straight")
+      }
+    }
+
+    if (widest_break(site, land, slips) >= 8.0) == cliff.is_whole() {
+      found.push("{at}: the trail misleads")
+    }
+  }
+
+  found
+}
+
+// Whether 20 units of a crack lie at least 8 to the side of another 20.
+fn shows_jog(offsets: [F64]) -> Bool {
+  offsets.any(edge => {
+    F64(offsets.count(it => it < edge + 0.01)) * grain_spacing >= 20.0
+      and F64(offsets.count(it => it > edge + 7.99)) * grain_spacing >= 20.0
+  })
+}
+
+// How far a footprint is out of step with the one before it, at the worst place in view.
+fn widest_break(site: Site, land: Land, slips: [Int]) -> F64 {
+  var widest = 0.0
+  for number in -10..30 {
+    homes = [land.footprint(number), land.footprint(number + 1)]
+    [last, next] = homes.map(home => place_of(site.faults, slips, home)) else panic("two prints")
+    if is_in_view(last.toward(next, 0.5)) {
+      widest = max(widest, (next - last).distance_to(homes[1] - homes[0]))
+    }
+  }
+
+  widest
+}
+
+test "no charted cliff misleads the eye" { expect flaws(charted[each(0..charted.size)]) == [] }
+
+test "no wild cliff misleads the eye" {
+  set_time_limit(120s)
+  count = each(2..=7)
+  for i in 0..20 { expect flaws(wild_site(i * 4999, count)) == [] }
+}
+
+test "the eye isn't satisfied by just any cliff" {
+  site = charted[1]
+  hidden =
+    site.faults.map(fault => Fault { ..fault, through: Point { x: fault.through.x + 900, y: 430 } })
+  expect flaws(Site { ..site, faults: hidden }).any(flaw => flaw.ends_with("looks straight"))
+}
+
+test "the fairness check visits every position that a player can reach" {
+  site = charted[each(0..charted.size)]
+  (visited, all) = (reachable(Cliff(site.faults)), positions(site))
+  expect visited.size == all.size and all.all(cliff => visited.has(cliff))
+}

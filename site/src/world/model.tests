@@ -1,0 +1,37 @@
+// A slow model of where the rock is, which moves one grain at a time. It knows nothing of shards,
+// dots or plates, so that the tests can judge those by it.
+import ../rules/fault { Fault }
+import ./vector { Vector }
+
+// How far a point is to the right of a fault's line.
+pub fn right_of(fault: Fault, point: Vector) -> F64 {
+  (run, drop) = (F64(fault.lean.run), F64(fault.lean.drop))
+  (x, y) = (point.x - F64(fault.through.x), point.y - F64(fault.through.y))
+  (x * drop - y * run) / run.hypot(drop)
+}
+
+// How far one step of a fault moves the block that has this point.
+fn step_at(fault: Fault, point: Vector) -> Vector {
+  step = Vector { x: F64(fault.lean.run), y: F64(fault.lean.drop) }
+  if right_of(fault, point) > 0.0 { step } else { -step }
+}
+
+// The home of the grain that these earthquakes left at a point.
+pub fn home_of(faults: [Fault], point: Vector) -> Vector {
+  var grain = point
+  for fault in reverse faults { grain -= step_at(fault, grain) * F64(fault.throw) }
+
+  grain
+}
+
+// Where the grain from `home` is, when the faults have these slips.
+pub fn place_of(faults: [Fault], slips: [Int], home: Vector) -> Vector {
+  var quaked = home, now = home
+  for i, fault in faults {
+    step = step_at(fault, quaked)
+    quaked += step * F64(fault.throw)
+    now += step * F64(slips[i])
+  }
+
+  now
+}
