@@ -1,5 +1,5 @@
 import test_tabs { BrowserTab, css, open_blank_tab, wait }
-import ./helpers { drag, mend, open_game, point, remark, score, site_name, slide, stars }
+import ./helpers { column, drag, mend, open_game, point, remark, score, site_name, slide, stars }
 import ./world/charted { charted }
 
 with test_tabs
@@ -68,6 +68,9 @@ test "a wild cliff's link opens the same cliff for someone else" {
   friend = open_blank_tab(browser: "friend")
   friend.visit(tab.address())
   expect site_name(friend) == site_name(tab) and score(friend) == score(tab)
+  friend.set_frame_rate(5)
+  wait(1s)
+  for x in [150.0, 500.0, 850.0] { expect column(friend, x, 300.0) == column(tab, x, 300.0) }
 }
 
 test "an old link opens the same cliff in the page, so the same slides mend it" {

@@ -6,8 +6,9 @@ import ./play/play { Play }
 import ./play/tags { crack_near, lettering, tag_spots }
 import ./world/mountain { Mountain, slips_of }
 import ./world/place { Chapter, Place }
+import ./world/site { Site }
 import ./world/vector { Vector }
-import ./world/wild { FaultCount, WildSeed }
+import ./world/wild { FaultCount, WildSeed, deal_site }
 
 pub var place = first_place()
 pub var mountain = Mountain(@place.site())
@@ -70,14 +71,21 @@ fn first_place() -> Place {
   Place.parse(router.query("cliff") else "") else :charted(progress.first_unmended() else 1)
 }
 
-pub fn go_to(destination: Place) {
+fn arrive(destination: Place, take site: Site) {
   @place = destination
-  @mountain = Mountain(destination.site())
+  @mountain = Mountain(site)
   start_over()
   router.replace("?cliff={destination.code()}")
 }
 
-pub fn go_wild(count: FaultCount) { go_to(:wild(count, WildSeed(Random.below(100_000)))) }
+pub fn go_to(destination: Place) { arrive(destination, destination.site()) }
+
+pub fn go_wild(count: FaultCount) {
+  claim before arrive(_, site) { deal_site(_, count) returned site }
+
+  site = deal_site(WildSeed(Random.below(100_000)), count)
+  arrive(:wild(count, WildSeed(site.seed)), site)
+}
 
 // After the last charted cliff come wild ones, without end.
 pub fn go_on() {

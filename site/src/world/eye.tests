@@ -7,7 +7,7 @@ import ./land { Land }
 import ./model { home_of, place_of, right_of }
 import ./site { Site }
 import ./vector { Vector }
-import ./wild { wild_site }
+import ./wild { deal_site, wild_site }
 
 // Cracks are followed by a grain at every second unit of their length.
 const grain_spacing = 2.0
@@ -95,10 +95,18 @@ fn widest_break(site: Site, land: Land, slips: [Int]) -> F64 {
 
 test "no charted cliff misleads the eye" { expect flaws(charted[each(0..charted.size)]) == [] }
 
-test "no wild cliff misleads the eye" {
+test "no wild cliff that's dealt misleads the eye" {
   set_time_limit(120s)
   count = each(2..=7)
-  for i in 0..20 { expect flaws(wild_site(i * 4999, count)) == [] }
+  for i in 0..20 { expect flaws(deal_site(i * 4999, count)) == [] }
+}
+
+test "a seed whose trail can have too faint a break is passed over" {
+  // Their faintest breaks are 6.3, 2.8 and 7.2 wide.
+  (count, seed) = each((3, 180), (5, 954), (7, 1444))
+  expect flaws(wild_site(seed, count)).any(flaw => flaw.ends_with("the trail misleads"))
+  site = deal_site(seed, count)
+  expect site == wild_site(seed + 1, count) and flaws(site) == []
 }
 
 test "the eye isn't satisfied by just any cliff" {

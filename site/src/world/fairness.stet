@@ -15,8 +15,19 @@ const fewest_dots = 20
 
 const parallel_gap = 24.0
 
+// A break in the trail shows if a footprint is this far out of step.
+const plain_break = 8.0
+
+// This decides which cliff each wild link opens, so its answers can never change.
 pub fn is_fair(mountain: Mountain) -> Bool {
   reachable(Cliff(mountain.site.faults)).all(cliff => looks_as_it_is(mountain, cliff))
+}
+
+// Several faults that pass between the same two footprints can very nearly cancel out. `is_fair`
+// takes that for a break, though it's too faint to see.
+pub fn has_plain_breaks(mountain: Mountain) -> Bool {
+  reachable(Cliff(mountain.site.faults))
+    .all(cliff => cliff.is_whole() or mountain.widest_break(slips_of(cliff)) >= plain_break)
 }
 
 // Every position that some run of slides leads to.

@@ -89,3 +89,14 @@ pub fn Mountain.trail_breaks(self, slips: [F64]) -> List<Vector> {
 
   breaks
 }
+
+// How far a footprint is out of step with the one before it, at the worst of those breaks.
+pub fn Mountain.widest_break(self, slips: [F64]) -> F64 {
+  shifts = @shards.map(shard => shard.shift(@site.faults, slips))
+  var widest = 0.0
+  for i in 1..@trail.size {
+    widest = max(widest, shifts[@trail[i - 1].shard].distance_to(shifts[@trail[i].shard]))
+  }
+
+  widest
+}

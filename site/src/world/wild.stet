@@ -2,7 +2,7 @@
 // still fair.
 import random
 import ../rules/fault { Fault, Lean, Point, Slip }
-import ./fairness { is_fair }
+import ./fairness { has_plain_breaks, is_fair }
 import ./mountain { Mountain }
 import ./site { Scenery, Site, Species }
 
@@ -18,8 +18,27 @@ const last_names = ["Bluff", "Butte", "Crag", "Fell", "Head", "Ridge", "Scar", "
 
 const tries_for_each_fault = 25
 
+// A cliff for someone who has asked for a new one. About one seed in a thousand gives a trail whose
+// break can be too faint. Its link still has to open that cliff, but here the next seed is taken.
+pub fn deal_site(first: WildSeed, count: FaultCount) -> Site {
+  claim has_plain_breaks(Mountain(result))
+
+  // It's the cliff that its link will open.
+  claim 0 <= result.seed <= 99_999 and result == wild_site(result.seed, count)
+
+  var seed = first
+  loop {
+    site = wild_site(seed, count)
+    if has_plain_breaks(Mountain(copy site)) { return site }
+    seed = WildSeed.of(seed + 1) else 0
+  }
+}
+
 // The same seed and count always give the same cliff.
 pub fn wild_site(seed: WildSeed, count: FaultCount) -> Site {
+  claim result.seed == seed and result.faults.size == count
+  claim is_fair(Mountain(result))
+
   var rng = random.stream(seed, count)
   var site = Site {
     name: "{first_names[rng.below(first_names.size)]} {last_names[rng.below(last_names.size)]}",

@@ -7,7 +7,7 @@ test "a wild cliff is fair, and has the faults that were asked for" {
   count = each(2..=7)
   site = wild_site(seed, count)
   expect site.faults.size == count and is_fair(Mountain(site))
-  expect site == wild_site(seed, count)
+  expect site == wild_site(seed, count) and site == deal_site(seed, count)
 }
 
 fn opened_by(code: Str) -> Site { (Place.parse(code) else panic("not a link")).site() }
