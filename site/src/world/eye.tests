@@ -4,15 +4,9 @@ import ../rules/fault { Fault, Point }
 import ./charted { charted }
 import ./fairness { reachable }
 import ./land { Land }
-import ./model { home_of, place_of, right_of }
+import ./model { face_of, grain_spacing, is_in_view, place_of, right_of }
 import ./site { Site }
-import ./vector { Vector }
 import ./wild { deal_site, wild_site }
-
-// Cracks are followed by a grain at every second unit of their length.
-const grain_spacing = 2.0
-
-fn is_in_view(point: Vector) -> Bool { 0.0 <= point.x <= 1000.0 and 0.0 <= point.y <= 680.0 }
 
 // Every position that a player can reach, by slides of any size.
 fn positions(site: Site) -> List<Cliff> {
@@ -29,16 +23,6 @@ fn positions(site: Site) -> List<Cliff> {
   }
 
   found
-}
-
-// The homes of the rock that lay a hair to the right of a crack, on the day that it formed.
-fn face_of(site: Site, land: Land, crack: Int) -> List<Vector> {
-  fault = site.faults[crack]
-  step = Vector { x: F64(fault.lean.run), y: F64(fault.lean.drop) }
-  start = Vector { x: F64(fault.through.x) + 0.001, y: F64(fault.through.y) }
-  points =
-    List.filled_by(1500, i => start + step * ((F64(i) - 749.7) * grain_spacing / step.length()))
-  points.map(point => home_of(site.faults[..crack], point)).filter(home => land.is_rock(home))
 }
 
 // What would mislead a player, in any position.

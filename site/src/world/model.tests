@@ -1,7 +1,14 @@
 // A slow model of where the rock is, which moves one grain at a time. It knows nothing of shards,
 // dots or plates, so that the tests can judge those by it.
 import ../rules/fault { Fault }
+import ./land { Land }
+import ./site { Site }
 import ./vector { Vector }
+
+// Cracks are followed by a grain at every second unit of their length.
+pub const grain_spacing = 2.0
+
+pub fn is_in_view(point: Vector) -> Bool { 0.0 <= point.x <= 1000.0 and 0.0 <= point.y <= 680.0 }
 
 // How far a point is to the right of a fault's line.
 pub fn right_of(fault: Fault, point: Vector) -> F64 {
@@ -17,7 +24,7 @@ fn step_at(fault: Fault, point: Vector) -> Vector {
 }
 
 // The home of the grain that these earthquakes left at a point.
-pub fn home_of(faults: [Fault], point: Vector) -> Vector {
+fn home_of(faults: [Fault], point: Vector) -> Vector {
   var grain = point
   for fault in reverse faults { grain -= step_at(fault, grain) * F64(fault.throw) }
 
@@ -34,4 +41,14 @@ pub fn place_of(faults: [Fault], slips: [Int], home: Vector) -> Vector {
   }
 
   now
+}
+
+// The homes of the rock that lay a hair to the right of a crack, on the day that it formed.
+pub fn face_of(site: Site, land: Land, crack: Int) -> List<Vector> {
+  fault = site.faults[crack]
+  step = Vector { x: F64(fault.lean.run), y: F64(fault.lean.drop) }
+  start = Vector { x: F64(fault.through.x) + 0.001, y: F64(fault.through.y) }
+  points =
+    List.filled_by(1500, i => start + step * ((F64(i) - 749.7) * grain_spacing / step.length()))
+  points.map(point => home_of(site.faults[..crack], point)).filter(home => land.is_rock(home))
 }
