@@ -1,6 +1,9 @@
 import test_tabs { BrowserTab, css, open_blank_tab, wait }
-import ./helpers { column, drag, mend, open_game, point, remark, score, site_name, slide, stars }
+import ./helpers {
+  column, drag, keys_of, mend, open_game, point, remark, score, site_name, slide, stars,
+}
 import ./world/charted { charted }
+import ./world/wild { wild_site }
 
 with test_tabs
 
@@ -37,6 +40,37 @@ test "a hint picks the latest break" {
   expect tab.attribute("Crack A", "aria-pressed") == "true" and tab.is_enabled("Slide up")
 }
 
+test "a hint costs a star, by its button or by its key" {
+  is_by_key = each(false, true)
+  tab = open_game()
+  if is_by_key { tab.press("h") } else { tab.click("Hint") }
+  slide(tab, "a", -3)
+  expect stars(tab) == "2 of 3 stars"
+  expect score(tab) == ["1 slide, par 1", "A wrong crack or a hint"]
+}
+
+test "Ctrl+Z undoes a slide, but not the wrong pick before it" {
+  tab = open_game("/?cliff=2")
+  tab.press("b")
+  slide(tab, "a", 1)
+  tab.press("ctrl+z")
+  expect remark(tab) == "That slide is undone, though it still counts."
+  mend(tab, charted[1])
+  expect stars(tab) == "1 of 3 stars"
+  expect score(tab) == ["3 slides, par 2", "A wrong crack or a hint"]
+}
+
+test "picking a crack that's already mended costs no star, though it's in pieces" {
+  tab = open_game("/?cliff=3")
+  letters = keys_of(charted[2])
+  slide(tab, letters[2], -3)
+  slide(tab, letters[1], 2)
+  tab.press(letters[2])
+  expect remark(tab) == "Crack {letters[2].upper_ascii()} is already mended."
+  slide(tab, letters[0], 3)
+  expect stars(tab) == "3 of 3 stars"
+}
+
 test "the best stars are kept, and the next visit starts at the next cliff" {
   tab = open_game()
   slide(tab, "a", -3)
@@ -50,6 +84,26 @@ test "the best stars are kept, and the next visit starts at the next cliff" {
   expect tab.is_visible("3 of 27 stars") and tab.is_visible("Crossbones Cove, 0 of 3 stars")
   tab.click("Thunder Gap, 3 of 3 stars")
   expect site_name(tab) == "Thunder Gap" and tab.address() == "/?cliff=1"
+}
+
+test "two tabs that each mend a cliff both keep their stars" {
+  (first, second) = (open_game("/?cliff=1"), open_game("/?cliff=2"))
+  slide(second, "a", 3)
+  slide(first, "a", -3)
+  slide(second, "b", -3)
+  first.visit("/")
+  expect site_name(first) == "Three Widows"
+}
+
+test "stars are saved in the form that earlier visits left, and only for charted cliffs" {
+  tab = open_blank_tab()
+  tab.store(:local, "progress", `{"stars":{"2":1}}`)
+  tab.visit("/?cliff=2-0")
+  mend(tab, wild_site(0, 2))
+  expect stars(tab) == "3 of 3 stars"
+  tab.visit("/")
+  slide(tab, "a", -3)
+  expect tab.stored(:local, "progress") == `{"stars":{"2":1,"1":3}}`
 }
 
 test "Next cliff starts the next one afresh" {

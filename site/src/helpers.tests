@@ -75,11 +75,17 @@ pub fn slide(tab: BrowserTab, letter: Str, steps: Int) {
 pub fn site_name(tab: BrowserTab) -> Text { tab.texts(css(".game > header h2")).join("") }
 pub fn stars(tab: BrowserTab) -> Text { tab.name_of(css(".verdict .stars")) }
 
+// The key that picks each crack, oldest first.
+pub fn keys_of(site: Site) -> List<Text> {
+  letters = lettering(Mountain(site))
+  List.filled_by(letters.size, crack => {
+    position = letters.find(crack) else panic("every crack has a letter")
+    "{Char('a' + u8(position))}"
+  })
+}
+
 // Mends a cliff by the keyboard, as someone would who knew its history.
 pub fn mend(tab: BrowserTab, site: Site) {
-  letters = lettering(Mountain(site))
-  for crack, fault in reverse site.faults {
-    position = letters.find(crack) else panic("every crack has a letter")
-    slide(tab, "{Char('a' + u8(position))}", -fault.throw)
-  }
+  keys = keys_of(site)
+  for crack, fault in reverse site.faults { slide(tab, keys[crack], -fault.throw) }
 }

@@ -1,5 +1,7 @@
 import test_tabs { css, wait }
-import ./helpers { color, column, drag, mismatches, open_game, pixel, point, score, stars }
+import ./helpers {
+  color, column, drag, mismatches, open_game, pixel, point, remark, score, slide, stars,
+}
 import ./play/tags { tag_spots }
 import ./rules/cliff { Cliff }
 import ./world/charted { charted }
@@ -76,6 +78,39 @@ test "a drag is dropped if the window loses the focus" {
   tab.show()
   tab.pointer_up()
   expect score(tab) == ["1 break in the trail", "0 slides, par 1"]
+}
+
+test "the right button picks no crack, where the left one does" {
+  (x, y, picked) = each((610.0, 330.0, "Crack A"), (323.0, 337.0, "Crack B"))
+  tab = open_game("/?cliff=2")
+  point(tab, x, y)
+  tab.right_click(css("#cliff"))
+  expect remark(tab) == charted[1].note and tab.attribute(picked, "aria-pressed") == "false"
+  point(tab, x, y)
+  tab.pointer_down()
+  expect tab.attribute(picked, "aria-pressed") == "true"
+}
+
+test "the right button doesn't let go of a block that's been nudged" {
+  tab = open_game()
+  tab.press("a")
+  tab.press("up")
+  point(tab, 800.0, 430.0)
+  tab.right_click(css("#cliff"))
+  expect score(tab)[1] == "0 slides, par 1" and tab.is_enabled("Let go")
+}
+
+test "a second finger on a broken crack neither spoils a drag nor costs a star" {
+  tab = open_game("/?cliff=2")
+  (from, to) = (pixel(tab, 610.0, 330.0), pixel(tab, 556.0, 384.0))
+  stray = pixel(tab, 323.0, 337.0)
+  tab.finger_down(css("#cliff"), from.0, from.1)
+  tab.finger_down(css("#cliff"), stray.0, stray.1, finger: 2)
+  tab.finger_up(finger: 2)
+  tab.finger_move(css("#cliff"), to.0, to.1)
+  tab.finger_up()
+  slide(tab, "b", -3)
+  expect stars(tab) == "3 of 3 stars"
 }
 
 test "a finger can mend a cliff on a phone" {
