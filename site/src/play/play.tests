@@ -42,6 +42,24 @@ test "once a crack is picked, a drag from an older one moves the block, and a ta
   expect play.news == :refused(0)
 }
 
+test "a drag from a broken crack that comes back to where it began isn't a tap on that crack" {
+  var play = crossed()
+  play.pick(1)
+  play.press(1, Vector { x: 700.0, y: 300.0 }, 0)
+  for y in [250.0, 300.0] { play.drag(1, Vector { x: 700.0, y }) }
+  play.release(1, 0)
+  expect play.picked == 1 and not play.attempt.has_stumbled
+}
+
+test "a drag from a mended seam moves the loose block, and doesn't reopen the seam" {
+  faults = [400, 600].map(x => Fault { through: Point { x, y: 400 }, lean: :upright, throw: 1 })
+  var play = Play(faults)
+  pull(edit play, 605.0, Vector { y: -26.0 }, 1)
+  play.pick(0)
+  pull(edit play, 605.0, Vector { y: -26.0 }, 1)
+  expect play.is_solved()
+}
+
 test "a second finger can't take over a drag, or end it" {
   var play = crossed()
   play.press(1, Vector { x: 505.0, y: 300.0 }, 1)

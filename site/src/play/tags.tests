@@ -18,3 +18,23 @@ test "a crack can't be picked in the sky, or from far away" {
   expect crack_near(mountain, cliff, Vector { x: 560.0, y: 430.0 }, 20.0) is none
   expect crack_near(mountain, cliff, Vector { x: 360.0, y: 22.0 }, 20.0) is none
 }
+
+test "where cracks meet, the press goes to the one that can slide, and last to a mended one" {
+  // The older crack's upper piece ends on the younger at (402, 528). This point is on that piece,
+  // and 7 from the younger crack.
+  mountain = Mountain(charted[1])
+  var cliff = Cliff(mountain.site.faults)
+  expect crack_near(mountain, cliff, Vector { x: 399.5, y: 520.5 }, 20.0) == 1
+
+  // Once the younger is mended, they cross at (429, 501). This point is on the younger.
+  expect cliff.slide(1, 3)
+  expect crack_near(mountain, cliff, Vector { x: 439.0, y: 491.0 }, 20.0) == 0
+}
+
+test "the letters run from left to right, whatever the cracks' ages" {
+  mountain = Mountain(charted[each(0..charted.size)])
+  spots = tag_spots(mountain, Cliff(mountain.site.faults)).filter_map(spot => spot)
+  letters = lettering(mountain)
+  expect letters.sorted() == List.filled_by(spots.size, crack => crack)
+  for i in 1..letters.size { expect spots[letters[i - 1]].x <= spots[letters[i]].x }
+}
