@@ -30,6 +30,11 @@ pub fn Place.parse(code: Str) -> Place? {
   :wild(try FaultCount.of(number), try WildSeed.of(try seed.to_int()))
 }
 
+// The address that the page shows for a place leads back to that place.
+pub proof fn a_code_reads_back(place: Place) {
+  claim Place.parse(place.code()) == place
+}
+
 test "a place's code reads back as that place" (place: Place) {
   expect Place.parse(place.code()) == place
 }
