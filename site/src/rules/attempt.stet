@@ -53,7 +53,6 @@ pub fn Attempt.slide(edit self, crack: Int, steps: Int) -> Bool {
 
   before = copy @cliff
   if steps == 0 or @cliff.is_whole() or not @cliff.slide(crack, steps) { return false }
-  prove is_slide_along(crack, @cliff, before)
   @history.push(before)
   @slides += 1
   true

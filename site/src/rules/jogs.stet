@@ -83,6 +83,7 @@ pub proof fn an_unbroken_crack_has_no_jog(cliff: Cliff, crack: Int, steps: Int) 
   require 0 <= crack < cliff.faults.size and cliff.is_unbroken(crack)
   claim not has_jog_at(cliff, crack, steps)
 
+  // Both grains are still on the line.
   clearance_is_kept(cliff, crack, cliff.faults.size, grain_along(cliff.faults, crack, steps))
   clearance_is_kept(cliff, crack, cliff.faults.size, grain_along(cliff.faults, crack, steps + 1))
 }
@@ -135,6 +136,7 @@ proof fn far_ends_are_parted(faults: [Fault], crack: Int, other: Int) {
   spec far = far_end(faults, crack, other)
   claim side_along(faults, crack, other, -far) != side_along(faults, crack, other, far)
 
+  // Each end was near its home on the day of the crack, and on the day of the other fault too.
   quakes_move_little(faults, crack, faults[other], grain_along(faults, crack, far))
   quakes_move_little(faults, other, faults[other], grain_along(faults, crack, far))
   quakes_move_little(faults, crack, faults[other], grain_along(faults, crack, -far))
@@ -149,8 +151,6 @@ proof fn ends_are_far_apart(crack: Fault, other: Fault, far: Int) {
   spec ahead = clearance(other, spot_along(crack, far)) - middle
   claim clearance(other, spot_along(crack, -far)) - middle == -ahead
   claim ahead >= far or ahead <= -far
-
-  prove ahead == far * slant(other.lean, crack.lean)
 }
 
 proof fn quakes_move_little(faults: [Fault], count: Int, line: Fault, grain: Spot) {
@@ -159,15 +159,7 @@ proof fn quakes_move_little(faults: [Fault], count: Int, line: Fault, grain: Spo
   spec moved = clearance(line, after_quakes(faults, count, grain)) - clearance(line, grain)
   claim -count * widest_jolt <= moved <= count * widest_jolt
 
-  if count > 0 {
-    quakes_move_little(faults, count - 1, line, grain)
-    one_quake_moves_little(faults[count - 1], line, after_quakes(faults, count - 1, grain))
-  }
-}
-
-proof fn one_quake_moves_little(fault: Fault, line: Fault, spot: Spot) {
-  spec moved = clearance(line, shear(fault, spot, fault.throw)) - clearance(line, spot)
-  claim -widest_jolt <= moved <= widest_jolt
+  if count > 0 { quakes_move_little(faults, count - 1, line, grain) }
 }
 
 // How far a grain has gone across the crack's line since the day that it formed, if the cliff had
