@@ -31,29 +31,71 @@ the charted cliffs, but not a cliff that's half mended.
 
 ## The rules that it keeps
 
-These are **proved**, for any faults and every grain of rock, in `site/src/rules`:
+### Proved
+
+About the rock, for any faults and every grain, in `site/src/rules`:
 
 - **A block slides only along a crack that's unbroken.** Such a crack is one straight line, with all
   of one block on each side. A slide is refused just when its crack is cut by another, or would end
   more than six steps from home. The game also ignores a slide of no steps, and any once the cliff is
   mended.
+- **A crack that's refused as cut really has a jog,** at the place where the other fault crosses it.
+  The one exception is where two such faults cross within a step of each other, since their slips
+  can cancel out. That exception, and whether the jog can be seen, are left to the check of fairness
+  below.
 - **Slips are whole steps.** A slide moves two rigid blocks along that line, and never pushes two
   grains into one place.
 - **Sliding back restores the rock exactly,** and the cliff's rules always allow it.
 - **A cliff is solved only when every grain is back where it was laid down,** so every layer and the
   trail are continuous. No star is given before then.
-- **Nobody gets stuck.** Until a cliff is solved, it has an unmended crack that's unbroken.
+- **Nobody gets stuck.** Until a cliff is solved, it has an unmended crack that's unbroken, and a hint
+  picks the latest one.
 
-These are only **tested**:
+About the player's moves, in any order, in `rules/attempt.stet` and `play/play.stet`:
 
-- **The picture agrees with the rules.** The shapes that are drawn are compared with a slow model
-  that moves one grain at a time, and page tests read pixels back. A block is drawn between steps
-  while it's moving.
-- **A cliff is fair to the eye.** In every position that can be reached, a crack that's refused shows
-  a jog on the screen, and an unsolved cliff shows a break in its trail. A test checks this for the
-  charted cliffs, and the page checks each wild one as it's made.
-- Dragging, the keys, Undo, what counts as a wrong pick, the saved stars, the replay and the layout on
-  small screens.
+- **No move gets round those laws.** A pick, press, drag, release, nudge, hint or Undo moves the rock
+  by one such slide at most, and not at all once it's mended.
+- **A block is only held at an unbroken crack.** Letting go is never refused, and counts one slide if
+  the block has moved. Holding it or putting it back counts none.
+- **Undo goes back through the earlier positions exactly,** latest first, and the slides still count.
+  If a block is being held away from where it was, Undo only puts that back.
+- **The third star is lost by a hint, or by picking a broken crack that's unmended, and by nothing
+  else.** No move wins it back. While another crack is loose, a press on a broken one is a pick only
+  if it ends as a tap. The second star is lost just when there are more slides than faults.
+
+About links, in `site/src/world`: a cliff's code, such as `5-4242`, reads back as that cliff, and a
+new wild cliff is the one that its own seed gives.
+
+The proofs of the moves stop at `Play`. They're told which crack is under the pointer, and take as
+given how many steps a block has been pulled and whether a press was a tap. Working those out is only
+tested, and so are the handlers that call `Play`, and Restart, which replaces it. No proof says that
+a call won't panic, or that the search for a wild cliff ends.
+
+### Checked on every call
+
+**A wild cliff is fair to the eye.** In every position that can be reached, a crack that's refused
+shows a jog at least 8 units wide, in a section that's 1,000 across, and an unsolved cliff has a break
+in its trail that's in view. When the player asks for a new cliff, that break is at least 8 wide too.
+It's proved that a cliff has passed these checks, and only tested that they're the right checks.
+
+A link isn't held to that last width, since links that were shared before it was checked have to keep
+their cliffs. About one seed in a thousand, such as `5-954`, has a position whose break is fainter.
+The bar still counts that break, and the cliff isn't taken as solved.
+
+### Only tested
+
+- **That the checks of fairness are right, and that the charted cliffs are fair.** A slow model that
+  moves one grain at a time judges every position of the nine charted cliffs and of 120 wild ones.
+  Each condition also has a cliff that fails it.
+- **A link keeps opening the same cliff.** The faults behind 300 links are pinned, and the land of 50.
+  One link is also mended in the page by fixed keys. A change to `wild.stet`, `is_fair` or
+  `land.stet` that fails those tests has altered cliffs that people have shared.
+- **The picture agrees with the rules.** The shapes that are drawn are compared with a slow model, and
+  page tests read pixels back: the footprints of all nine mended cliffs, the layers on both sides of
+  each crack in five of them, and the layers of one that's still broken. A block is drawn between
+  steps while it's moving.
+- Dragging, the keys, that the right mouse button does nothing, the saved stars, the replay and the
+  layout on small screens.
 
 Nothing tests how it sounds, and nobody has listened to it.
 
@@ -61,7 +103,7 @@ Nothing tests how it sounds, and nobody has listened to it.
 
 | In `site/src` | |
 |-|-|
-| `rules/` | Faults, slides and stars. `grains.stet` says what they mean, and `laws.stet` proves it |
+| `rules/` | Faults, slides and stars. `grains.stet` says what they mean, and `laws.stet` and `jogs.stet` prove it |
 | `world/` | The land, the shards that faults cut it into, and the charted and wild cliffs |
 | `play/` | What presses, drags and nudges do, as plain values |
 | `history/` | The replay's script, and how the creatures are built and walk |
