@@ -17,7 +17,13 @@ test "a crack whose only jog is out of sight isn't fair" {
   expect not is_fair(mountain_of([fault_at(200, :steep_right, 2), fault_at(800, :steep_left, 2)]))
 }
 
-// Each unfair cliff from here on fails just one of the conditions, and most have a fair twin.
+test "two slips on one line that cancel out aren't fair" {
+  // This is the exception in `a_refused_crack_has_a_jog`.
+  faults = [fault_at(480, :right, 2), fault_at(520, :left, 3), fault_at(520, :left, -3)]
+  expect not Cliff(faults).is_unbroken(0) and not is_fair(mountain_of(faults))
+}
+
+// The next tests try one condition at a time, on a cliff that fails it and one that passes.
 
 test "a jog has to be 8 wide" {
   // In some position, the widest jog that shows is 7.85 in the first, and 8.31 in the second.
@@ -38,12 +44,6 @@ test "a jog needs three dots beyond it, and two are too few" {
 test "a crack needs twenty dots in view, and nineteen are too few" {
   expect not is_fair(mountain_of([fault_at(980, :steep_right, -3)]))
   expect is_fair(mountain_of([fault_at(20, :steep_left, -2)]))
-}
-
-test "two slips on one line that cancel out aren't fair, since they leave no jog" {
-  // This is the exception in `a_refused_crack_has_a_jog`.
-  faults = [fault_at(480, :right, 2), fault_at(520, :left, 3), fault_at(520, :left, -3)]
-  expect not Cliff(faults).is_unbroken(0) and not is_fair(mountain_of(faults))
 }
 
 test "parallel cracks need room between them" {

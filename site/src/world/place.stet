@@ -31,9 +31,7 @@ pub fn Place.parse(code: Str) -> Place? {
 }
 
 // The address that the page shows for a place leads back to that place.
-pub proof fn a_code_reads_back(place: Place) {
-  claim Place.parse(place.code()) == place
-}
+pub proof fn a_code_reads_back(place: Place) { claim Place.parse(place.code()) == place }
 
 test "a place's code reads back as that place" (place: Place) {
   expect Place.parse(place.code()) == place
