@@ -1,6 +1,6 @@
 import test_tabs { css, wait }
 import ./helpers {
-  color, column, drag, mismatches, open_game, pixel, point, remark, score, slide, stars,
+  color, column, drag, mend, mismatches, open_game, pixel, point, remark, score, slide, stars,
 }
 import ./play/tags { tag_spots }
 import ./rules/cliff { Cliff }
@@ -132,4 +132,17 @@ test "each crack has its tag, and the picked one's is lit" {
   site = charted[1]
   spots = tag_spots(Mountain(site), Cliff(site.faults)).filter_map(spot => spot)
   expect spots.map(spot => color(tab, spot.x + 9.0, spot.y).r) == [255, 28]
+}
+
+test "a press on the straight crack that strays onto a broken one costs no star" {
+  // The older crack's upper piece ends on the younger at (402, 528).
+  tab = open_game("/?cliff=2")
+  point(tab, 402.0, 524.0)
+  tab.pointer_down()
+  expect remark(tab) == "Crack A runs unbroken. Drag either block along it."
+  point(tab, 397.0, 513.0)
+  tab.pointer_up()
+  expect remark(tab) == "Crack A runs unbroken. Drag either block along it."
+  mend(tab, charted[1])
+  expect stars(tab) == "3 of 3 stars"
 }

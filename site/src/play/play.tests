@@ -51,6 +51,17 @@ test "a drag from a broken crack that comes back to where it began isn't a tap o
   expect play.picked == 1 and not play.attempt.has_stumbled
 }
 
+test "the shortest pull that slides a block isn't also a tap on the crack that it began on" {
+  // A step of the younger crack is 25.46 long, so this pull of 12.9 is just over half of one.
+  through = Point { x: 500, y: 400 }
+  var play =
+    Play([Fault { through, lean: :upright, throw: 2 }, Fault { through, lean: :right, throw: 3 }])
+  play.pick(1)
+  pull(edit play, 700.0, Vector { x: -9.1, y: -9.1 }, 0)
+  expect play.attempt.cliff.slips == [2, 2]
+  expect play.news == :misaligned(1) and not play.attempt.has_stumbled
+}
+
 test "a drag from a mended seam moves the loose block, and doesn't reopen the seam" {
   faults = [400, 600].map(x => Fault { through: Point { x, y: 400 }, lean: :upright, throw: 1 })
   var play = Play(faults)
