@@ -191,6 +191,32 @@ pub fn Play.release(edit self, pointer: Int, under: Int?) {
   if not hand.has_moved and under is some(crack) { @pick(crack) }
 }
 
+// The play once a pointer has gone down at `start`, and once it has come up again at `end`.
+fn stroke(before: Play, start: Vector, under: Int?, end: Vector, beside: Int?) -> (Play, Play)? {
+  var play = before
+  play.press(1, start, under)
+  pressed = copy play
+  play.drag(1, end)
+  play.release(1, beside)
+  (pressed, play)
+}
+
+// Wherever a pointer comes up, it only costs the third star if it went down on a wrong crack, and
+// didn't go on to slide a block.
+pub proof fn only_the_crack_pressed_costs_a_star(
+  before: Play,
+  start: Vector,
+  under: Int?,
+  end: Vector,
+  beside: Int?,
+) {
+  require before.hand() is none and not before.attempt.has_stumbled
+  claim if stroke(before, start, under, end, beside) is some((pressed, after))
+      and after.attempt.has_stumbled {
+    is_wrong_pick(pressed.attempt.cliff, under) and after.attempt.cliff == pressed.attempt.cliff
+  }
+}
+
 // Moves the block on the right of the picked crack down by some steps, and keeps hold of it.
 pub fn Play.nudge(edit self, steps: Int) {
   claim @attempt == old @attempt
