@@ -51,7 +51,7 @@ pub fn move(touch: Touch) {
   @hovered = if @play.hand() is none and not @play.is_solved() { crack_under(touch) } else { none }
 }
 
-pub fn release(touch: Touch) { @play.release(touch.pointer, crack_under(touch)) }
+pub fn release(pointer: Int) { @play.release(pointer) }
 pub fn leave() { @hovered = none }
 pub fn put_back() { @play.put_back() }
 pub fn pick(crack: Int) { @play.pick(crack) }

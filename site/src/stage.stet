@@ -21,7 +21,7 @@ pub view Stage() {
     on.mount={await keep_painted(element)}
     on.pointerdown={if event.button == 0 { game.press(touch_of(event)) }}
     on.pointermove={game.move(touch_of(event))}
-    on.pointerup={game.release(touch_of(event))}
+    on.pointerup={game.release(event.id)}
     on.pointercancel={if game.play.hand()?.pointer == event.id { game.put_back() }}
     on.keydown.enter={game.let_go()}
     on.pointerleave={game.leave()}

@@ -7,8 +7,8 @@ import ../world/vector { Vector }
 // A pointer that has gone less far than this was tapped, and not dragged.
 const tap_radius = 13.0
 
-// The pointer that's pulling, where it went down, and the block that it landed on.
-pub data Hand { pointer: Int, start: Vector, side: Side, has_moved: Bool = false }
+// The pointer that's pulling, where it went down, and the block and any crack that it landed on.
+pub data Hand { pointer: Int, start: Vector, side: Side, under: Int?, has_moved: Bool = false }
 
 // `slip` is where the block has been pulled to. A grip that's worked by keys or buttons has no
 // hand.

@@ -133,7 +133,9 @@ pub fn Play.press(edit self, pointer: Int, point: Vector, under: Int?) {
   spec is_choosing = is_free and after_letting_go(old self).loose_crack() is none
   claim @attempt.has_stumbled
     == (old @attempt.has_stumbled or (is_choosing and is_wrong_pick(@attempt.cliff, under)))
-  claim if is_free and @loose_crack() is not none { @hand()?.pointer == pointer }
+  claim if is_free and @loose_crack() is not none {
+    @hand() is some(hand) and hand.pointer == pointer and hand.under == under
+  }
 
   if @hand() is not none { return }
   @let_go()
@@ -149,7 +151,7 @@ pub fn Play.press(edit self, pointer: Int, point: Vector, under: Int?) {
       :left
     }
 
-    @take_hold(crack, Hand { pointer, start: point, side })
+    @take_hold(crack, Hand { pointer, start: point, side, under })
   } else if under is none {
     @picked = none
     @news = :missed
@@ -170,34 +172,35 @@ fn Play.take_hold(edit self, crack: Int, hand: Hand?) {
 }
 
 pub fn Play.drag(edit self, pointer: Int, point: Vector) {
-  claim @attempt == old @attempt
+  claim @attempt == old @attempt and @hand()?.under == old @hand()?.under
   claim if old @hand()?.pointer != pointer { identical(self, old self) }
 
   if @hand()?.pointer != pointer { return }
   if edit @grip is some(grip) { grip.pull_to(point) }
 }
 
-// A pointer comes up. If it was only a tap, it picks the crack that it was on.
-pub fn Play.release(edit self, pointer: Int, under: Int?) {
+// A pointer comes up. If it was only a tap, it picks the crack that it went down on.
+pub fn Play.release(edit self, pointer: Int) {
   spec is_holding = old @hand()?.pointer == pointer
   claim if is_holding { only_lets_go(old self, self) } else { identical(self, old self) }
-  spec is_tap = is_holding and old @hand()?.has_moved == false
+  spec is_tap = is_holding and old @hand()?.has_moved == false and not old @is_pulled()
   claim @attempt.has_stumbled
-    == (old @attempt.has_stumbled or (is_tap and is_wrong_pick(@attempt.cliff, under)))
+    == (old @attempt.has_stumbled or (is_tap and is_wrong_pick(@attempt.cliff, old @hand()?.under)))
 
   hand = @hand() else return
   if hand.pointer != pointer { return }
+  was_dragged = hand.has_moved or @is_pulled()
   @let_go()
-  if not hand.has_moved and under is some(crack) { @pick(crack) }
+  if not was_dragged and hand.under is some(crack) { @pick(crack) }
 }
 
 // The play once a pointer has gone down at `start`, and once it has come up again at `end`.
-fn stroke(before: Play, start: Vector, under: Int?, end: Vector, beside: Int?) -> (Play, Play)? {
+fn stroke(before: Play, start: Vector, under: Int?, end: Vector) -> (Play, Play)? {
   var play = before
   play.press(1, start, under)
   pressed = copy play
   play.drag(1, end)
-  play.release(1, beside)
+  play.release(1)
   (pressed, play)
 }
 
@@ -208,10 +211,9 @@ pub proof fn only_the_crack_pressed_costs_a_star(
   start: Vector,
   under: Int?,
   end: Vector,
-  beside: Int?,
 ) {
   require before.hand() is none and not before.attempt.has_stumbled
-  claim if stroke(before, start, under, end, beside) is some((pressed, after))
+  claim if stroke(before, start, under, end) is some((pressed, after))
       and after.attempt.has_stumbled {
     is_wrong_pick(pressed.attempt.cliff, under) and after.attempt.cliff == pressed.attempt.cliff
   }

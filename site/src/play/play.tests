@@ -9,7 +9,7 @@ fn crossed() -> Play {
 fn pull(edit play: Play, x: F64, by: Vector, under: Int?) {
   play.press(1, Vector { x, y: 300.0 }, under)
   play.drag(1, Vector { x, y: 300.0 } + by)
-  play.release(1, under)
+  play.release(1)
 }
 
 test "either block can be pulled, and only the pull along the crack counts" {
@@ -47,7 +47,7 @@ test "a drag from a broken crack that comes back to where it began isn't a tap o
   play.pick(1)
   play.press(1, Vector { x: 700.0, y: 300.0 }, 0)
   for y in [250.0, 300.0] { play.drag(1, Vector { x: 700.0, y }) }
-  play.release(1, 0)
+  play.release(1)
   expect play.picked == 1 and not play.attempt.has_stumbled
 }
 
@@ -77,9 +77,9 @@ test "a second finger can't take over a drag, or end it" {
   play.press(2, Vector { x: 400.0, y: 300.0 }, 0)
   play.drag(1, Vector { x: 505.0, y: 274.0 })
   play.drag(2, Vector { x: 400.0, y: 600.0 })
-  play.release(2, none)
+  play.release(2)
   expect play.attempt.slides == 0 and play.shown_slips() == [2.0, 2.0]
-  play.release(1, none)
+  play.release(1)
   expect play.attempt.cliff.slips == [2, 2] and not play.attempt.has_stumbled
 }
 
@@ -166,7 +166,7 @@ type Move =
   | pick(Crack)
   | press(Bool, u8, Crack?)
   | drag(Bool, u8)
-  | release(Bool, Crack?)
+  | release(Bool)
   | nudge(Bool)
   | let_go
   | put_back
@@ -187,7 +187,7 @@ test "whatever the player does, only the picked crack is held, and only if it's 
       :press(is_first, y, under) =>
         play.press(finger(is_first), Vector { y: F64(y) }, under.map(it => Int(it)))
       :drag(is_first, y) => play.drag(finger(is_first), Vector { y: F64(y) })
-      :release(is_first, under) => play.release(finger(is_first), under.map(it => Int(it)))
+      :release(is_first) => play.release(finger(is_first))
       :nudge(is_down) => play.nudge(if is_down { 1 } else { -1 })
       :let_go => play.let_go()
       :put_back => play.put_back()
