@@ -146,3 +146,12 @@ test "a press on the straight crack that strays onto a broken one costs no star"
   mend(tab, charted[1])
   expect stars(tab) == "3 of 3 stars"
 }
+
+test "a crack can be picked where only the block on its left has rock" {
+  // Once crack A is mended, B's left block stands three steps clear of the ground on its right.
+  tab = open_game("/?cliff=2")
+  slide(tab, "a", 3)
+  wait(1s)
+  drag(tab, (280.0, 143.0), (30.0, 72.0))
+  expect score(tab) == ["2 slides, par 2", "No wrong crack, no hint"]
+}
