@@ -1,5 +1,6 @@
 import ../world/charted { charted }
 import ../world/fairness { reachable }
+import ../world/model { faces_of, is_in_view, place_of }
 
 test "each crack has a tag in every position, and pressing the tag finds that crack" {
   mountain = Mountain(charted[each(0..charted.size)])
@@ -7,6 +8,25 @@ test "each crack has a tag in every position, and pressing the tag finds that cr
     for crack, spot in tag_spots(mountain, cliff) {
       expect crack_near(mountain, cliff, spot else panic("no tag"), 20.0) == crack
     }
+  }
+}
+
+test "a press on any part of a crack finds one, and never a broken one in place of the latest" {
+  set_time_limit(120s)
+  site = charted[each(0..charted.size)]
+  mountain = Mountain(copy site)
+  var cliff = Cliff(site.faults)
+  while cliff.latest_break() is some(latest) {
+    slips = cliff.slips.map(slip => Int(slip))
+    for crack in 0..site.faults.size {
+      homes = faces_of(site, mountain.land, crack).chunks(10).map(stretch => stretch[0])
+      for point in homes.map(home => place_of(site.faults, slips, home)).filter(is_in_view) {
+        found = crack_near(mountain, cliff, point, 17.0)
+        expect found is some(it) and (crack != latest or cliff.is_unbroken(it))
+      }
+    }
+
+    expect cliff.slide(latest, -cliff.slips[latest])
   }
 }
 

@@ -1,6 +1,6 @@
 // A slow model of where the rock is, which moves one grain at a time. It knows nothing of shards,
 // dots or plates, so that the tests can judge those by it.
-import ../rules/fault { Fault }
+import ../rules/fault { Fault, Side }
 import ./land { Land }
 import ./site { Site }
 import ./vector { Vector }
@@ -43,12 +43,17 @@ pub fn place_of(faults: [Fault], slips: [Int], home: Vector) -> Vector {
   now
 }
 
-// The homes of the rock that lay a hair to the right of a crack, on the day that it formed.
-pub fn face_of(site: Site, land: Land, crack: Int) -> List<Vector> {
+// The homes of the rock that lay a hair to one side of a crack, on the day that it formed.
+pub fn face_of(site: Site, land: Land, crack: Int, side: Side = :right) -> List<Vector> {
   fault = site.faults[crack]
   step = Vector { x: F64(fault.lean.run), y: F64(fault.lean.drop) }
-  start = Vector { x: F64(fault.through.x) + 0.001, y: F64(fault.through.y) }
+  start = Vector { x: F64(fault.through.x) + 0.001 * F64(side.sign()), y: F64(fault.through.y) }
   points =
     List.filled_by(1500, i => start + step * ((F64(i) - 749.7) * grain_spacing / step.length()))
   points.map(point => home_of(site.faults[..crack], point)).filter(home => land.is_rock(home))
+}
+
+// The homes of the rock on both sides of a crack, which is drawn wherever either side has any.
+pub fn faces_of(site: Site, land: Land, crack: Int) -> List<Vector> {
+  Side.all.flat_map(side => face_of(site, land, crack, side: side))
 }
