@@ -13,7 +13,8 @@ pub data Puff { crack: Int, seed: Int, age: F64 = 0.0, is_gold: Bool = false }
 pub fn Puff.paint(self, pen: Pen, mountain: Mountain, slips: [F64]) {
   spread = 1.0 - (1.0 - @age).powi(3)
   pen.begin_path()
-  for i, dot in mountain.dots(slips, section.grown_by(300.0)).filter(dot => dot.crack == @crack) {
+  dots = mountain.face(:right, slips, section.grown_by(300.0))
+  for i, dot in dots.filter(dot => dot.crack == @crack) {
     if not @is_gold and noise(@seed, i) < 0.6 { continue }
     flight = Vector {
       x: noise_between(@seed + 1, i, -34.0, 34.0),

@@ -10,7 +10,7 @@ const elbow_room = 55.0
 
 // Where each crack's tag goes, well clear of the other cracks.
 pub fn tag_spots(mountain: Mountain, cliff: Cliff) -> List<Vector?> {
-  dots = mountain.dots(slips_of(cliff), section.grown_by(-36.0))
+  dots = mountain.face(:right, slips_of(cliff), section.grown_by(-36.0))
   List.filled_by(cliff.faults.size, crack => {
     var best: Vector? = none, best_score = -1.0
     for dot in dots.filter(dot => dot.crack == crack) {

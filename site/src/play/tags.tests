@@ -19,8 +19,11 @@ test "a press on any part of a crack finds one, and never a broken one in place 
   while cliff.latest_break() is some(latest) {
     slips = cliff.slips.map(slip => Int(slip))
     for crack in 0..site.faults.size {
-      homes = faces_of(site, mountain.land, crack).chunks(10).map(stretch => stretch[0])
-      for point in homes.map(home => place_of(site.faults, slips, home)).filter(is_in_view) {
+      points = faces_of(site, mountain.land, crack).map(home => place_of(site.faults, slips, home))
+      for i in 3..points.size - 3 by 10 {
+        // A speck of rock that's under 12 long doesn't show as part of a crack.
+        point = points[i]
+        if not is_in_view(point) or points[i - 3].distance_to(points[i + 3]) > 12.1 { continue }
         found = crack_near(mountain, cliff, point, 17.0)
         expect found is some(it) and (crack != latest or cliff.is_unbroken(it))
       }

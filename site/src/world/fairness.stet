@@ -53,7 +53,7 @@ pub fn reachable(start: Cliff) -> List<Cliff> {
 
 fn looks_as_it_is(mountain: Mountain, cliff: Cliff) -> Bool {
   slips = slips_of(cliff)
-  dots = mountain.dots(slips, section.grown_by(-10.0))
+  dots = mountain.face(:right, slips, section.grown_by(-10.0))
   for crack, fault in cliff.faults {
     offsets = offsets_of(dots, crack, cliff, from: crack)
     if offsets.size < fewest_dots { return false }

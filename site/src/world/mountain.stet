@@ -1,5 +1,6 @@
 // A site's mountain, cut into shards, and what can be seen of its cracks and its trail.
 import ../rules/cliff { Cliff }
+import ../rules/fault { Side }
 import ./land { Land, marks_across, pace, section }
 import ./shards { Shard, shatter }
 import ./site { Site }
@@ -11,8 +12,8 @@ pub const dot_spacing = 10.0
 // A point where a crack shows in the rock, as opposed to running on through the sky.
 pub data Dot { crack: Int, at: Vector }
 
-// The dots on a shard's edges, as it lay at home.
-data Rim { shard: Int, dots: List<Dot> }
+// The dots on a shard's edges, as it lay at home, for the cracks that it's on this side of.
+data Rim { shard: Int, side: Side, dots: List<Dot> }
 
 data Footprint { shard: Int, home: Vector }
 
@@ -27,7 +28,10 @@ pub type Mountain {
 pub fn Mountain.new(take site: Site) -> Mountain {
   land = Land(site.seed, site.bedding)
   shards = shatter(site.faults)
-  rims = List.filled_by(shards.size, i => Rim { shard: i, dots: dots_round(shards[i], land) })
+  rims = Side.all.flat_map(side => {
+    List.filled_by(shards.size, i => Rim { shard: i, side, dots: dots_round(shards[i], side, land) })
+  })
+
   trail = marks_across(section.grown_by(700.0), pace).map(number => {
     home = land.footprint(number)
     Footprint { shard: holder_of(shards, home) else panic("the trail is in the bedrock"), home }
@@ -38,12 +42,11 @@ pub fn Mountain.new(take site: Site) -> Mountain {
 
 fn holder_of(shards: [Shard], home: Vector) -> Int? { shards.find_where(shard => shard.has(home)) }
 
-// Two shards meet at each crack, so only the one on its right has the dots.
-fn dots_round(shard: Shard, land: Land) -> List<Dot> {
+fn dots_round(shard: Shard, side: Side, land: Land) -> List<Dot> {
   var dots = List<Dot>()
   for edge in shard.edges {
     crack = edge.crack else continue
-    if shard.sides[crack] == :left { continue }
+    if shard.sides[crack] != side { continue }
     count = (edge.line.length() / dot_spacing).round().to_int_clamped(0, 1000)
     for i in 0..count {
       at = edge.line.from.toward(edge.line.to, (F64(i) + 0.5) / F64(count))
@@ -63,10 +66,17 @@ pub fn Mountain.place(self, home: Vector, slips: [F64]) -> Vector {
   home + @shards[shard].shift(@site.faults, slips)
 }
 
-// The cracks that show in an area.
+// The cracks that show in an area. Near the ground, one face of a crack can stand bare above the
+// other, so this follows both.
 pub fn Mountain.dots(self, slips: [F64], area: Area) -> List<Dot> {
+  Side.all.flat_map(side => @face(side, slips, area))
+}
+
+// Just the dots on one side of each crack, which are evenly spaced along it.
+pub fn Mountain.face(self, side: Side, slips: [F64], area: Area) -> List<Dot> {
   var shown = List<Dot>()
   for rim in @rims {
+    if rim.side != side { continue }
     shift = @shards[rim.shard].shift(@site.faults, slips)
     for dot in rim.dots {
       if area.has(dot.at + shift) { shown.push(Dot { crack: dot.crack, at: dot.at + shift }) }
