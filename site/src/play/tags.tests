@@ -1,6 +1,7 @@
 import ../world/charted { charted }
 import ../world/fairness { reachable }
 import ../world/model { faces_of, is_in_view, place_of }
+import ../world/wild { wild_site }
 
 test "each crack has a tag in every position, and pressing the tag finds that crack" {
   mountain = Mountain(charted[each(0..charted.size)])
@@ -60,4 +61,11 @@ test "the letters run from left to right, whatever the cracks' ages" {
   letters = lettering(mountain)
   expect letters.sorted() == List.filled_by(spots.size, crack => crack)
   for i in 1..letters.size { expect spots[letters[i - 1]].x <= spots[letters[i]].x }
+}
+
+test "a tag isn't put where another crack joins its own, at the foot of the cliff" {
+  // Here the latest crack is joined by an older one at (432, 643).
+  site = wild_site(43, 7)
+  spot = tag_spots(Mountain(copy site), Cliff(site.faults))[6] else panic("no tag")
+  expect spot.distance_to(Vector { x: 432.0, y: 643.0 }) > 26.0
 }
