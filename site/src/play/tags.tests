@@ -1,6 +1,7 @@
 import ../world/charted { charted }
 import ../world/fairness { reachable }
 import ../world/model { faces_of, is_in_view, place_of }
+import ../world/site { Site }
 import ../world/wild { wild_site }
 
 test "each crack has a tag in every position, and pressing the tag finds that crack" {
@@ -68,4 +69,34 @@ test "a tag isn't put where another crack joins its own, at the foot of the clif
   site = wild_site(43, 7)
   spot = tag_spots(Mountain(copy site), Cliff(site.faults))[6] else panic("no tag")
   expect spot.distance_to(Vector { x: 432.0, y: 643.0 }) > 26.0
+}
+
+test "each unmended crack's tag is on that crack, and touches no other" {
+  set_time_limit(120s)
+  count = each(2..=7)
+  for seed in 0..12 { expect_clear_tags(wild_site(seed, count)) }
+}
+
+test "the charted cliffs' tags touch no other crack either" {
+  expect_clear_tags(charted[each(0..charted.size)])
+}
+
+// A tag's radius is 13 on a large screen, and 26 on the smallest.
+fn expect_clear_tags(site: Site) {
+  mountain = Mountain(copy site)
+  faces = List.filled_by(site.faults.size, crack => faces_of(site, mountain.land, crack))
+  var cliff = Cliff(site.faults)
+  while cliff.latest_break() is some(latest) {
+    slips = cliff.slips.map(slip => Int(slip))
+    spots = tag_spots(mountain, cliff)
+    for crack, face in faces {
+      points = face.map(home => place_of(site.faults, slips, home))
+      for owner in 0..=latest {
+        spot = spots[owner] else panic("no tag")
+        expect points.any(point => point.distance_to(spot) < 26.0) == (owner == crack)
+      }
+    }
+
+    expect cliff.slide(latest, -cliff.slips[latest])
+  }
 }
