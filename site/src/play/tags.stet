@@ -10,10 +10,11 @@ const elbow_room = 55.0
 
 // Where each crack's tag goes, well clear of the other cracks.
 pub fn tag_spots(mountain: Mountain, cliff: Cliff) -> List<Vector?> {
-  dots = mountain.face(:right, slips_of(cliff), section.grown_by(-36.0))
+  places = mountain.face(:right, slips_of(cliff), section.grown_by(-36.0))
+  dots = mountain.dots(slips_of(cliff), section.grown_by(elbow_room))
   List.filled_by(cliff.faults.size, crack => {
     var best: Vector? = none, best_score = -1.0
-    for dot in dots.filter(dot => dot.crack == crack) {
+    for dot in places.filter(dot => dot.crack == crack) {
       score = room_round(dot, dots) + dot.at.y / 100.0
       if score > best_score { (best, best_score) = (dot.at, score) }
     }
