@@ -1,5 +1,9 @@
 import crc { crc32 }
+import ../rules/cliff { Cliff }
+import ./land { section }
+import ./mountain { slips_of }
 import ./place { Place }
+import ./vector { Vector }
 
 test "a wild cliff is fair, and has the faults that were asked for" {
   // With seven faults, 87978 begins with a few that hardly any others can follow.
@@ -81,4 +85,18 @@ test "three hundred links keep their names and their faults" {
 
 test "fifty links keep their beds, their skylines and their trails" {
   expect checksum(sample(2).flat_map(survey)) == 3673041265
+}
+
+test "a cliff isn't dealt if a crack that runs straight from top to bottom is refused" {
+  // At 3-7 two later faults shift a short piece out of the oldest crack, which is upright. What's
+  // above it and what's below it still meet, in one line at x = 351.
+  site = wild_site(7, 3)
+  cliff = Cliff(site.faults)
+  dots = Mountain(copy site).dots(slips_of(cliff), section).filter(dot => dot.crack == 0)
+  for y in 160..680 by 10 {
+    expect dots.any(dot => dot.at.distance_to(Vector { x: 351.0, y: F64(y) }) < 10.0)
+  }
+
+  expect not cliff.is_unbroken(0)
+  expect deal_site(7, 3) != site
 }
