@@ -4,8 +4,9 @@ import ../rules/fault { Fault, Point }
 import ./charted { charted }
 import ./fairness { reachable }
 import ./land { Land }
-import ./model { face_of, grain_spacing, is_in_view, place_of, right_of }
+import ./model { face_of, faces_of, grain_spacing, is_in_view, place_of, right_of }
 import ./site { Site }
+import ./vector { Vector }
 import ./wild { deal_site, wild_site }
 
 // Every position that a player can reach, by slides of any size.
@@ -29,6 +30,7 @@ fn positions(site: Site) -> List<Cliff> {
 fn flaws(site: Site) -> List<Text> {
   land = Land(site.seed, site.bedding)
   faces = List.filled_by(site.faults.size, crack => face_of(site, land, crack))
+  both_faces = List.filled_by(site.faults.size, crack => faces_of(site, land, crack))
   var found = List<Text>()
   for cliff in positions(site) {
     slips = cliff.slips.map(slip => Int(slip))
@@ -47,6 +49,15 @@ fn flaws(site: Site) -> List<Text> {
       }
     }
 
+    drawn = both_faces.map(
+      homes => homes.map(home => place_of(site.faults, slips, home)).filter(is_in_view)
+    )
+    for crack, fault in site.faults {
+      if slips[crack] != 0 and not cliff.is_unbroken(crack) and runs_across(fault, crack, drawn) {
+        found.push("{at}: crack {crack} runs straight across")
+      }
+    }
+
     if (widest_break(site, land, slips) >= 8.0) == cliff.is_whole() {
       found.push("{at}: the trail misleads")
     }
@@ -61,6 +72,38 @@ fn shows_jog(offsets: [F64]) -> Bool {
     F64(offsets.count(it => it < edge + 0.01)) * grain_spacing >= 20.0
       and F64(offsets.count(it => it > edge + 7.99)) * grain_spacing >= 20.0
   })
+}
+
+// Whether a long, straight stretch of a crack goes from sky or border to sky or border, so that no
+// other crack is seen to cut it off. A gap of under 8 is lost in the width of the lines. `drawn`
+// has the grains of each crack that are in view.
+fn runs_across(fault: Fault, crack: Int, drawn: [List<Vector>]) -> Bool {
+  var lines = Map<Int, List<Vector>>()
+  for point in drawn[crack] {
+    lines.get_or_insert((right_of(fault, point) + 0.3).to_int_clamped(-9999, 9999), []).push(point)
+  }
+
+  for _, line in take lines {
+    var points = take line, start = 0
+    points.sort_with((a, b) => a.y < b.y)
+    for i, point in points {
+      if points.get(i + 1) is some(next) and next.distance_to(point) < 8.0 { continue }
+      ends = [points[start], point]
+      start = i + 1
+      if ends[0].distance_to(ends[1]) < 220.0 { continue }
+      if not ends.any(end => is_by_another(end, crack, drawn)) { return true }
+    }
+  }
+
+  false
+}
+
+fn is_by_another(point: Vector, crack: Int, drawn: [List<Vector>]) -> Bool {
+  for other, grains in drawn {
+    if other != crack and grains.any(grain => grain.distance_to(point) < 20.0) { return true }
+  }
+
+  false
 }
 
 // How far a footprint is out of step with the one before it, at the worst place in view.
@@ -91,6 +134,12 @@ test "a seed whose trail can have too faint a break is passed over" {
   expect flaws(wild_site(seed, count)).any(flaw => flaw.ends_with("the trail misleads"))
   site = deal_site(seed, count)
   expect site == wild_site(seed + 1, count) and flaws(site) == []
+}
+
+test "a seed with a refused crack that runs straight across is passed over" {
+  (count, seed) = each((3, 7), (3, 59), (4, 314))
+  expect flaws(wild_site(seed, count)).any(flaw => flaw.ends_with("runs straight across"))
+  expect flaws(deal_site(seed, count)) == []
 }
 
 test "the eye isn't satisfied by just any cliff" {
