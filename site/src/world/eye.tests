@@ -75,16 +75,17 @@ fn shows_jog(offsets: [F64]) -> Bool {
 }
 
 // Whether a long, straight stretch of a crack goes from sky or border to sky or border, so that no
-// other crack is seen to cut it off. A gap of under 8 is lost in the width of the lines. `drawn`
-// has the grains of each crack that are in view.
+// other crack is seen to cut it off. A gap of under 8 is lost in the width of the lines, and so is
+// a step of under 4 to the side. `drawn` has the grains of each crack that are in view.
 fn runs_across(fault: Fault, crack: Int, drawn: [List<Vector>]) -> Bool {
-  var lines = Map<Int, List<Vector>>()
-  for point in drawn[crack] {
-    lines.get_or_insert((right_of(fault, point) + 0.3).to_int_clamped(-9999, 9999), []).push(point)
-  }
+  offsets =
+    drawn[crack].map(point => (right_of(fault, point) * 10.0).round().to_int_clamped(-9999, 9999))
+  for least in Set.of(offsets) {
+    var points = List<Vector>(), start = 0
+    for i, offset in offsets {
+      if least <= offset < least + 40 { points.push(drawn[crack][i]) }
+    }
 
-  for _, line in take lines {
-    var points = take line, start = 0
     points.sort_with((a, b) => a.y < b.y)
     for i, point in points {
       if points.get(i + 1) is some(next) and next.distance_to(point) < 8.0 { continue }

@@ -1,10 +1,11 @@
 // The rules know about all of the rock, and the player only sees the section. A cliff is fair if
 // the two always agree, whatever the player does.
 import ../rules/cliff { Cliff }
-import ../rules/fault { Slip }
+import ../rules/fault { Fault, Slip }
 import ./land { section }
 import ./mountain { Dot, Mountain, slips_of }
 import ./shards { distance_from }
+import ./vector { Segment, Vector }
 
 // A jog shows if it's this wide, and there are this many dots on each side of it.
 const plain_jog = 8.0
@@ -18,6 +19,12 @@ const parallel_gap = 24.0
 // A break in the trail shows if a footprint is this far out of step.
 const plain_break = 8.0
 
+// Dots in a line pass for one stretch of a crack if they're this close. A stretch that's this long
+// passes for a whole crack, unless one of its ends is this near to another.
+const unseen_gap = 24.0
+const long_stretch = 190.0
+const joining_distance = 12.0
+
 // This decides which cliff each wild link opens, so its answers can never change.
 pub fn is_fair(mountain: Mountain) -> Bool {
   reachable(Cliff(mountain.site.faults)).all(cliff => looks_as_it_is(mountain, cliff))
@@ -28,6 +35,50 @@ pub fn is_fair(mountain: Mountain) -> Bool {
 pub fn has_plain_breaks(mountain: Mountain) -> Bool {
   reachable(Cliff(mountain.site.faults))
     .all(cliff => cliff.is_whole() or mountain.widest_break(slips_of(cliff)) >= plain_break)
+}
+
+// Two later faults can shift a piece out of a crack, and leave the rest of it in one line from edge
+// to edge. `is_fair` takes that piece for a jog, though the line shows none.
+pub fn has_plain_jogs(mountain: Mountain) -> Bool {
+  for cliff in reachable(Cliff(mountain.site.faults)) {
+    dots = mountain.dots(slips_of(cliff), section)
+    for crack, fault in cliff.faults {
+      if cliff.slips[crack] == 0 or cliff.is_unbroken(crack) { continue }
+      for stretch in stretches_of(fault, dots.filter(dot => dot.crack == crack)) {
+        if stretch.length() < long_stretch { continue }
+        if not dots.any(dot => dot.crack != crack and is_at_an_end(dot.at, stretch)) {
+          return false
+        }
+      }
+    }
+  }
+
+  true
+}
+
+// Joins a crack's dots into stretches that have no plain jog. Each dot goes on from one that's
+// above it.
+fn stretches_of(fault: Fault, take dots: List<Dot>) -> List<Segment> {
+  var stretches = List<Segment>(), downward = dots
+  downward.sort_with((a, b) => a.at.y < b.at.y)
+  for dot in downward {
+    found = stretches.find_where(stretch => {
+      (distance_from(fault, stretch.to) - distance_from(fault, dot.at)).abs() < plain_jog
+        and stretch.to.distance_to(dot.at) <= unseen_gap
+    })
+
+    if found is some(i) {
+      stretches[i].to = dot.at
+    } else {
+      stretches.push(Segment { from: dot.at, to: dot.at })
+    }
+  }
+
+  stretches
+}
+
+fn is_at_an_end(point: Vector, stretch: Segment) -> Bool {
+  min(point.distance_to(stretch.from), point.distance_to(stretch.to)) < joining_distance
 }
 
 // Every position that some run of slides leads to.

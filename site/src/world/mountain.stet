@@ -29,7 +29,11 @@ pub fn Mountain.new(take site: Site) -> Mountain {
   land = Land(site.seed, site.bedding)
   shards = shatter(site.faults)
   rims = Side.all.flat_map(side => {
-    List.filled_by(shards.size, i => Rim { shard: i, side, dots: dots_round(shards[i], side, land) })
+    List.filled_by(shards.size, i => Rim {
+      shard: i,
+      side,
+      dots: dots_round(shards[i], side, land),
+    })
   })
 
   trail = marks_across(section.grown_by(700.0), pace).map(number => {

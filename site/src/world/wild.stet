@@ -2,7 +2,7 @@
 // still fair.
 import random
 import ../rules/fault { Fault, Lean, Point, Slip }
-import ./fairness { has_plain_breaks, is_fair }
+import ./fairness { has_plain_breaks, has_plain_jogs, is_fair }
 import ./mountain { Mountain }
 import ./site { Scenery, Site, Species }
 
@@ -18,10 +18,11 @@ const last_names = ["Bluff", "Butte", "Crag", "Fell", "Head", "Ridge", "Scar", "
 
 const tries_for_each_fault = 25
 
-// A cliff for someone who has asked for a new one. About one seed in a thousand gives a trail whose
-// break can be too faint. Its link still has to open that cliff, but here the next seed is taken.
+// A cliff for someone who has asked for a new one. Some seeds give a break in the trail or a jog
+// in a crack that can't be seen. Their links still have to open those cliffs, but here the next
+// seed is taken.
 pub fn deal_site(first: WildSeed, count: FaultCount) -> Site {
-  claim has_plain_breaks(Mountain(result))
+  claim has_plain_breaks(Mountain(result)) and has_plain_jogs(Mountain(result))
 
   // It's the cliff that its link will open.
   claim 0 <= result.seed <= 99_999 and result == wild_site(result.seed, count)
@@ -29,7 +30,8 @@ pub fn deal_site(first: WildSeed, count: FaultCount) -> Site {
   var seed = first
   loop {
     site = wild_site(seed, count)
-    if has_plain_breaks(Mountain(copy site)) { return site }
+    mountain = Mountain(copy site)
+    if has_plain_breaks(mountain) and has_plain_jogs(mountain) { return site }
     seed = WildSeed.of(seed + 1) else 0
   }
 }

@@ -11,7 +11,16 @@ test "a wild cliff is fair, and has the faults that were asked for" {
   count = each(2..=7)
   site = wild_site(seed, count)
   expect site.faults.size == count and is_fair(Mountain(site))
-  expect site == wild_site(seed, count) and site == deal_site(seed, count)
+  expect site == wild_site(seed, count)
+
+  // Five of these are passed over when a cliff is dealt, for a jog that can be too faint.
+  passed_over = match (seed, count) {
+    (0, 5) | (1, 7) | (4242, 7) | (87_978, 7) => 1
+    (87_978, 4) => 2
+    else => 0
+  }
+
+  expect deal_site(seed, count) == wild_site(WildSeed(seed + passed_over), count)
 }
 
 fn opened_by(code: Str) -> Site { (Place.parse(code) else panic("not a link")).site() }
