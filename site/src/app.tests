@@ -178,6 +178,12 @@ test "the bar's controls fit on the screen, before and after the cliff is mended
   expect bar_fits(tab)
 }
 
+test "the bar fits a small phone that's upright, under the browser's own bars" {
+  tab = open_game("/?cliff=4")
+  tab.resize(360, 510)
+  expect bar_fits(tab)
+}
+
 fn bar_fits(tab: BrowserTab) -> Bool {
   bar = tab.bounding_box(css(".bar"))
   tab.bounding_boxes(css(".bar :is(button, p, li, input)")).all(box => {
