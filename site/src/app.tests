@@ -184,6 +184,36 @@ test "the bar fits a small phone that's upright, under the browser's own bars" {
   expect bar_fits(tab)
 }
 
+test "the bar fits on each side of every size at which its layout changes" {
+  set_time_limit(120s)
+
+  // This cliff has the most cracks and the longest note.
+  tab = open_game("/?cliff=7-43")
+  expect sizes_too_small(tab) == []
+  mend(tab, wild_site(43, 7))
+  tab.type("History", "50")
+  expect remark(tab) == "The sea returns and buries the trail, and the mud turns to stone."
+  expect sizes_too_small(tab) == []
+}
+
+// The sizes of window at which something leaves the bar, or is on top of something else.
+fn sizes_too_small(tab: BrowserTab) -> List<(Int, Int)> {
+  // A hidden tab doesn't paint the cliff again at each size.
+  tab.hide()
+  var sizes = List<(Int, Int)>()
+  for width in [320, 440, 560, 561, 640, 641, 800, 801, 1080, 1081] {
+    for height in [320, 520, 521] {
+      tab.resize(width, height)
+      boxes = tab.bounding_boxes(css(".bar :is(button, p, li, input, h3)"))
+      is_crowded = boxes.any(box => boxes.count(other => other.overlaps(box)) > 1)
+      if is_crowded or not bar_fits(tab) { sizes.push((width, height)) }
+    }
+  }
+
+  tab.show()
+  sizes
+}
+
 fn bar_fits(tab: BrowserTab) -> Bool {
   bar = tab.bounding_box(css(".bar"))
   tab.bounding_boxes(css(".bar :is(button, p, li, input)")).all(box => {
