@@ -89,7 +89,8 @@ dialog h2 { font: 700 1.5rem var(--font-heading) }
 dialog.help { width: min(34rem, 100vw - 1.5rem); max-width: none }
 dialog.atlas { width: min(46rem, 100vw - 1.5rem); max-width: none }
 
-@media (max-width: 1080px) and (min-height: 521px) {
+/* The words go above the tools, unless the window is too short and they can be side by side. */
+@media (max-width: 1080px) and (min-height: 521px), (max-width: 560px) {
   .bar { height: 9.5rem; flex-direction: column; justify-content: space-evenly; gap: 0; text-align: center }
   .words { flex: none }
   .score { justify-content: center }
@@ -126,7 +127,12 @@ dialog.atlas { width: min(46rem, 100vw - 1.5rem); max-width: none }
   .cracks button { width: 1.8rem; height: 1.8rem }
 }
 
-/* On a small phone that's held sideways, the letters on the cliff have to do. */
+@media (max-width: 560px) and (max-height: 520px) {
+  .bar { height: 8.25rem; gap: 0 }
+  .epilogue .score { flex-direction: column; gap: 0 }
+}
+
+/* In a window that's short and not very wide, the letters on the cliff have to do. */
 @media (max-width: 800px) and (max-height: 520px) {
   .tools .cracks { display: none }
 }

@@ -187,11 +187,12 @@ test "the bar fits a small phone that's upright, under the browser's own bars" {
 test "the bar fits on each side of every size at which its layout changes" {
   set_time_limit(120s)
 
-  // This cliff has the most cracks and the longest note.
+  // This cliff has the most cracks and the longest note, and a hint gives it the longest verdict.
   tab = open_game("/?cliff=7-43")
   expect sizes_too_small(tab) == []
+  tab.press("h")
   mend(tab, wild_site(43, 7))
-  tab.type("History", "50")
+  tab.type("History", "44")
   expect remark(tab) == "The sea returns and buries the trail, and the mud turns to stone."
   expect sizes_too_small(tab) == []
 }
