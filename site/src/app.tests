@@ -106,6 +106,15 @@ test "stars are saved in the form that earlier visits left, and only for charted
   expect tab.stored(:local, "progress") == `{"stars":{"2":1,"1":3}}`
 }
 
+test "choosing the cliff that's half mended goes back to it as it was" {
+  tab = open_game("/?cliff=2")
+  slide(tab, "a", 3)
+  tab.click("Cliffs")
+  tab.click("Crossbones Cove, 0 of 3 stars")
+  expect tab.count(css("dialog")) == 0
+  expect score(tab) == ["1 break in the trail", "1 slide, par 2"]
+}
+
 test "Next cliff starts the next one afresh" {
   tab = open_game()
   slide(tab, "a", -3)
