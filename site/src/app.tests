@@ -115,6 +115,37 @@ test "choosing the cliff that's half mended goes back to it as it was" {
   expect score(tab) == ["1 break in the trail", "1 slide, par 2"]
 }
 
+test "nothing in the menu loses a half-mended cliff, unless it opens a different one" {
+  steps = each<List<Str>>(
+    ["Cliffs", "Close"],
+    ["Cliffs", "Three Widows, 0 of 3 stars"],
+    ["How to play", "Keys", "Close"],
+    ["Turn sound off", "Turn sound on"],
+  )
+
+  // One crack is mended, a star has gone, and the next block is being held.
+  tab = open_game("/?cliff=3")
+  letters = keys_of(charted[2])
+  tab.press("h")
+  slide(tab, letters[2], -3)
+  for key in [letters[1], "down"] { tab.press(key) }
+  before = tab.screen()
+  for step in steps { tab.click(step) }
+  expect tab.screen() == before
+  tab.click("Undo")
+  slide(tab, letters[1], 2)
+  slide(tab, letters[0], 3)
+  expect score(tab) == ["3 slides, par 3", "A wrong crack or a hint"]
+}
+
+test "choosing the cliff that's just been mended starts it again" {
+  tab = open_game()
+  slide(tab, "a", -3)
+  tab.click("Cliffs")
+  tab.click("Thunder Gap, 3 of 3 stars")
+  expect score(tab) == ["1 break in the trail", "0 slides, par 1"]
+}
+
 test "Next cliff starts the next one afresh" {
   tab = open_game()
   slide(tab, "a", -3)
