@@ -78,7 +78,11 @@ fn arrive(destination: Place, take site: Site) {
   router.replace("?cliff={destination.code()}")
 }
 
-pub fn go_to(destination: Place) { arrive(destination, destination.site()) }
+// Choosing the cliff that's being played is a way back to it, and keeps its slides.
+pub fn go_to(destination: Place) {
+  if destination == @place and not @play.is_solved() { return }
+  arrive(destination, destination.site())
+}
 
 pub fn go_wild(count: FaultCount) {
   claim before arrive(_, site) { deal_site(_, count) returned site }
