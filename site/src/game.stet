@@ -72,6 +72,9 @@ fn first_place() -> Place {
 }
 
 fn arrive(destination: Place, take site: Site) {
+  // The cliff that's played is the one that its address opens.
+  proved require site == destination.site()
+
   @place = destination
   @mountain = Mountain(site)
   start_over()
