@@ -86,6 +86,16 @@ test "the best stars are kept, and the next visit starts at the next cliff" {
   expect site_name(tab) == "Thunder Gap" and tab.address() == "/?cliff=1"
 }
 
+test "the stars that are saved are the ones that were earned, until more are" {
+  tab = open_game()
+  tab.press("h")
+  for steps in [-1, -2] { slide(tab, "a", steps) }
+  expect tab.stored(:local, "progress") == `{"stars":{"1":1}}`
+  tab.click("Restart")
+  for steps in [-1, -2] { slide(tab, "a", steps) }
+  expect tab.stored(:local, "progress") == `{"stars":{"1":2}}`
+}
+
 test "two tabs that each mend a cliff both keep their stars" {
   (first, second) = (open_game("/?cliff=1"), open_game("/?cliff=2"))
   slide(second, "a", 3)
