@@ -212,6 +212,7 @@ test "the sound stays off after a reload" {
 test "the help opens, lists the keys, and closes" {
   tab = open_game()
   tab.click("How to play")
+  expect tab.has_text(css("dialog"), "never picking a broken crack that's still unmended")
   tab.click("Keys")
   expect tab.is_visible("Slide the right block up")
   tab.click("Close")
