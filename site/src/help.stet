@@ -30,7 +30,7 @@ pub view Help(on.close) {
     </ol>
     <p>
       "You get a star for mending the cliff, one for using a single slide for each fault, "
-      "and one for never picking a broken crack or taking a hint."
+      "and one for never picking a broken crack that's still unmended, or taking a hint."
     </p>
     <details>
       <summary>"Keys"</summary>
