@@ -12,6 +12,21 @@ been tried in Chromium.
     stet test                        # runs the tests, many of them in Chromium
     stet release                     # writes the site to site/dist
 
+## Open questions for the owner
+
+The spec doesn't settle these. Each says what the game does today, and then the alternative.
+
+- **Should a link keep a cliff that can mislead?** A link always opens the cliff that it first did,
+  even one that wouldn't be dealt now. `3-7` refuses a crack that runs straight from top to bottom,
+  and `5-954` has a position where the trail looks whole. Such links could open the next fair cliff.
+- **Should a half-mended cliff be kept?** A reload, Restart or choosing another cliff drops it without
+  asking, and Back doesn't return to a wild one. It could be saved, along with the stars it has lost.
+- **Should a hint put back a block that's held?** It lets go, which counts a slide, so it can cost the
+  second star as well as the third.
+- **Should pointing at a crossing give the answer away?** It lights the tag of the crack that a press
+  would pick, which favors the unbroken one. That's a free hint which the keyboard doesn't have. It
+  could light the nearest crack's tag.
+
 ## How to play
 
 1. Find the crack that runs straight across the cliff. The older ones have jogs in them.
@@ -27,7 +42,8 @@ picking a broken crack that's still unmended, or taking a hint. A slide that's u
 
 Nine charted cliffs go from one fault to seven. Wild ones are made up on the spot, and the address of
 one, such as `/?cliff=5-4242`, opens the same cliff for anyone. The browser keeps your best stars at
-the charted cliffs, but not a cliff that's half mended.
+the charted cliffs, but not a cliff that's half mended. Choosing the cliff that you're already at goes
+back to it as it was, unless it's mended.
 
 ## The rules that it keeps
 
@@ -60,11 +76,14 @@ About the player's moves, in any order, in `rules/attempt.stet` and `play/play.s
 - **Undo goes back through the earlier positions exactly,** latest first, and the slides still count.
   If a block is being held away from where it was, Undo only puts that back.
 - **The third star is lost by a hint, or by picking a broken crack that's unmended, and by nothing
-  else.** No move wins it back. While another crack is loose, a press on a broken one is a pick only
-  if it ends as a tap. The second star is lost just when there are more slides than faults.
+  else.** No move wins it back. The second star is lost just when there are more slides than faults.
+- **A pointer only costs that star for the crack that it went down on,** and not if it goes on to
+  slide a block. While another crack is loose, a press on a broken one is a pick only if it ends as a
+  tap. A press first lets go of a block that's been nudged, so if that mends its crack, none is loose.
 
-About links, in `site/src/world`: a cliff's code, such as `5-4242`, reads back as that cliff, and a
-new wild cliff is the one that its own seed gives.
+About links, in `site/src/world`: a cliff's code, such as `5-4242`, reads back as that cliff. Each
+cliff that the player goes on to, including a new wild one, is the one that its code opens. Putting
+that code in the address is only tested.
 
 The proofs of the moves stop at `Play`. They're told which crack is under the pointer, and take as
 given how many steps a block has been pulled and whether a press was a tap. Working those out is only
@@ -75,18 +94,25 @@ a call won't panic, or that the search for a wild cliff ends.
 
 **A wild cliff is fair to the eye.** In every position that can be reached, a crack that's refused
 shows a jog at least 8 units wide, in a section that's 1,000 across, and an unsolved cliff has a break
-in its trail that's in view. When the player asks for a new cliff, that break is at least 8 wide too.
+in its trail that's in view. When the player asks for a new cliff, that break is at least 8 wide too,
+and each long, straight stretch of a refused crack that's unmended ends on another crack.
 It's proved that a cliff has passed these checks, and only tested that they're the right checks.
 
-A link isn't held to that last width, since links that were shared before it was checked have to keep
-their cliffs. About one seed in a thousand, such as `5-954`, has a position whose break is fainter.
-The bar still counts that break, and the cliff isn't taken as solved.
+A link isn't held to those last two checks, since links that were shared before them have to keep
+their cliffs. About one seed in a thousand has a position whose break is fainter, though the bar still
+counts it. The check of stretches fails hardly any seed with two faults and about a third with seven,
+mostly in positions that only a wrong slide leads to.
 
 ### Only tested
 
 - **That the checks of fairness are right, and that the charted cliffs are fair.** A slow model that
   moves one grain at a time judges every position of the nine charted cliffs and of 120 wild ones.
-  Each condition also has a cliff that fails it.
+  Each condition also has a cliff that fails it. The model takes a stretch as straight if its steps
+  are under 4 wide, where a new wild cliff is held to 8. The Broken Mountain has a step of 4.4, once
+  its latest fault has been slid three steps the wrong way.
+- **A crack can be pressed along either of its faces, and its tag is clear of the others.** The model
+  checks that after each right slide, in the charted cliffs, and the tags in 72 wild ones too. In about
+  one wild cliff in 150, a tag at its size on the smallest screens can still touch a second crack.
 - **A link keeps opening the same cliff.** The faults behind 300 links are pinned, and the land of 50.
   One link is also mended in the page by fixed keys. A change to `wild.stet`, `is_fair` or
   `land.stet` that fails those tests has altered cliffs that people have shared.
@@ -94,8 +120,8 @@ The bar still counts that break, and the cliff isn't taken as solved.
   page tests read pixels back: the footprints of all nine mended cliffs, the layers on both sides of
   each crack in five of them, and the layers of one that's still broken. A block is drawn between
   steps while it's moving.
-- Dragging, the keys, that the right mouse button does nothing, the saved stars, the replay and the
-  layout on small screens.
+- Dragging, the keys, that the right mouse button does nothing, the saved stars, the replay, that
+  the menu keeps a half-mended cliff, and the bar's layout in windows down to 320 by 320.
 
 Nothing tests how it sounds, and nobody has listened to it.
 
