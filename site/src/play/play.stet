@@ -194,7 +194,8 @@ pub fn Play.release(edit self, pointer: Int) {
   if not was_dragged and hand.under is some(crack) { @pick(crack) }
 }
 
-// The play once a pointer has gone down at `start`, and once it has come up again at `end`.
+// The play once a pointer has gone down at `start`, and once it has come up again at `end`. Only
+// the claim below calls it, and it's optional so that the claim can match on a call that returns.
 fn stroke(before: Play, start: Vector, under: Int?, end: Vector) -> (Play, Play)? {
   var play = before
   play.press(1, start, under)
