@@ -12,21 +12,6 @@ been tried in Chromium.
     stet test                        # runs the tests, many of them in Chromium
     stet release                     # writes the site to site/dist
 
-## Open questions for the owner
-
-The spec doesn't settle these. Each says what the game does today, and then the alternative.
-
-- **Should a link keep a cliff that can mislead?** A link always opens the cliff that it first did,
-  even one that wouldn't be dealt now. `3-7` refuses a crack that runs straight from top to bottom,
-  and `5-954` has a position where the trail looks whole. Such links could open the next fair cliff.
-- **Should a half-mended cliff be kept?** A reload, Restart or choosing another cliff drops it without
-  asking, and Back doesn't return to a wild one. It could be saved, along with the stars it has lost.
-- **Should a hint put back a block that's held?** It lets go, which counts a slide, so it can cost the
-  second star as well as the third.
-- **Should pointing at a crossing give the answer away?** It lights the tag of the crack that a press
-  would pick, which favors the unbroken one. That's a free hint which the keyboard doesn't have. It
-  could light the nearest crack's tag.
-
 ## How to play
 
 1. Find the crack that runs straight across the cliff. The older ones have jogs in them.
@@ -41,9 +26,44 @@ There's a star for mending a cliff, one for using a single slide for each fault,
 picking a broken crack that's still unmended, or taking a hint. A slide that's undone still counts.
 
 Nine charted cliffs go from one fault to seven. Wild ones are made up on the spot, and the address of
-one, such as `/?cliff=5-4242`, opens the same cliff for anyone. The browser keeps your best stars at
-the charted cliffs, but not a cliff that's half mended. Choosing the cliff that you're already at goes
-back to it as it was, unless it's mended.
+one, such as `/?cliff=5-4242`, opens the same cliff for anyone. Choosing the cliff that you're already
+at goes back to it as it was, unless it's mended.
+
+### Taps, hints and pointing
+
+- **A tap picks a crack, and slides nothing.** In any window, a press that never gets more than 8 CSS
+  pixels from where it went down is a tap. So is one that stays within 13 units, of a section that's
+  1,000 across, and pulls the block less than half a step, which is more room in a large window. Any
+  other press is a drag, even if it comes back, so a finger can slide a single step in a small window.
+- **A hint first puts back any block that's held,** as Escape does, even one that's held at home. It
+  costs the third star, and never counts a slide.
+- **Pointing lights the tag of the crack that a press would pick.** At a crossing, that favors the
+  unbroken one.
+
+### What the browser keeps
+
+It keeps your best stars at the charted cliffs, and one unfinished cliff, charted or wild: the last at
+which you slid, undid a slide or lost the third star.
+
+- It keeps that cliff's rock, its count of slides, the lost star and every step of Undo. It doesn't
+  keep a block that's only held, or which crack was picked.
+- The cliff comes back whenever it's opened: by a reload, its card, its link or Next cliff, or by
+  opening the page with no cliff named, and the address then names it. The bar says that you're
+  carrying on.
+- Mending it drops it, and so does Restart there, which gives a fresh try at all three stars. Looking
+  at another cliff doesn't, nor does Restart at another. Nor does mending Thunder Gap with your first
+  slide and no hint, since that leaves nothing unfinished to take its place.
+- If what's kept can't be read, or the rules couldn't have led to it, it's ignored. The cliff opens
+  fresh, and the best stars are unharmed. If the browser can't save, play goes on.
+- Each tab plays on with its own rock, and what's kept is from the latest such move in any of them.
+
+### Limits
+
+- **A link always keeps its cliff,** even one that wouldn't be dealt now. `3-7` refuses a crack that
+  runs straight from top to bottom, and `5-954` has a position where the trail looks whole.
+- Cliff 9, The Broken Mountain, has a refused crack whose line steps by only 4.4 units, once its latest
+  fault has been slid three steps the wrong way. A new wild cliff is held to 8.
+- In about one wild cliff in 150, a tag at its size on the smallest screens can touch a second crack.
 
 ## The rules that it keeps
 
@@ -108,11 +128,9 @@ mostly in positions that only a wrong slide leads to.
 - **That the checks of fairness are right, and that the charted cliffs are fair.** A slow model that
   moves one grain at a time judges every position of the nine charted cliffs and of 120 wild ones.
   Each condition also has a cliff that fails it. The model takes a stretch as straight if its steps
-  are under 4 wide, where a new wild cliff is held to 8. The Broken Mountain has a step of 4.4, once
-  its latest fault has been slid three steps the wrong way.
+  are under 4 wide, where a new wild cliff is held to 8.
 - **A crack can be pressed along either of its faces, and its tag is clear of the others.** The model
-  checks that after each right slide, in the charted cliffs, and the tags in 72 wild ones too. In about
-  one wild cliff in 150, a tag at its size on the smallest screens can still touch a second crack.
+  checks that after each right slide, in the charted cliffs, and the tags in 72 wild ones too.
 - **A link keeps opening the same cliff.** The faults behind 300 links are pinned, and the land of 50.
   One link is also mended in the page by fixed keys. A change to `wild.stet`, `is_fair` or
   `land.stet` that fails those tests has altered cliffs that people have shared.
