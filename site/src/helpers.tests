@@ -11,6 +11,12 @@ pub fn open_game(address: Str = "/") -> BrowserTab {
   tab
 }
 
+pub fn open_game_in(width: Int, height: Int, address: Str = "/") -> BrowserTab {
+  tab = open_game(address)
+  tab.resize(width, height)
+  tab
+}
+
 // The pixel of the canvas for a point of the section, which is 1000 by 680. That fits the canvas's
 // height and is centered, unless the canvas is narrow.
 pub fn pixel(tab: BrowserTab, x: F64, y: F64) -> (F64, F64) {
@@ -42,6 +48,13 @@ pub fn drag(tab: BrowserTab, from: (F64, F64), by: (F64, F64)) {
   tab.pointer_down()
   point(tab, from.0 + by.0, from.1 + by.1)
   tab.pointer_up()
+}
+
+// A finger goes down at a pixel, goes to each of these offsets from it in turn, and lifts.
+pub fn touch(tab: BrowserTab, start: (F64, F64), offsets: [(F64, F64)]) {
+  tab.finger_down(css("#cliff"), start.0, start.1)
+  for (x, y) in offsets { tab.finger_move(css("#cliff"), start.0 + x, start.1 + y) }
+  tab.finger_up()
 }
 
 // The colors down a line of the section, at every tenth unit.

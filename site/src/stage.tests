@@ -1,6 +1,7 @@
 import test_tabs { css, wait }
 import ./helpers {
-  color, column, drag, mend, mismatches, open_game, pixel, point, remark, score, slide, stars,
+  color, column, drag, mend, mismatches, open_game, open_game_in, pixel, point, remark, score,
+  slide, stars, touch,
 }
 import ./play/tags { tag_spots }
 import ./rules/cliff { Cliff }
@@ -154,4 +155,20 @@ test "a crack can be picked where only the block on its left has rock" {
   wait(1s)
   drag(tab, (280.0, 143.0), (30.0, 72.0))
   expect score(tab) == ["2 slides, par 2", "No wrong crack, no hint"]
+}
+
+test "on a phone, a tap that slips a few pixels only picks the crack" {
+  slip = each((2.0, 5.0), (0.0, 7.0))
+  tab = open_game_in(390, 844)
+  touch(tab, pixel(tab, 535.0, 430.0), [slip])
+  expect score(tab)[1] == "0 slides, par 1"
+  expect tab.attribute("Crack A", "aria-pressed") == "true"
+}
+
+test "on a phone, a finger that goes a little further slides one step" {
+  tab = open_game_in(390, 844)
+  touch(tab, pixel(tab, 535.0, 430.0), [(-4.0, -9.0)])
+  expect score(tab)[1] == "1 slide, par 1"
+  slide(tab, "a", -2)
+  expect stars(tab) == "2 of 3 stars"
 }
