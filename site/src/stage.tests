@@ -1,3 +1,4 @@
+import math { pi }
 import test_tabs { css, wait }
 import ./helpers {
   color, column, drag, mend, mismatches, open_game, open_game_in, pixel, point, remark, score,
@@ -171,4 +172,58 @@ test "on a phone, a finger that goes a little further slides one step" {
   expect score(tab)[1] == "1 slide, par 1"
   slide(tab, "a", -2)
   expect stars(tab) == "2 of 3 stars"
+}
+
+// Eight offsets of this length, all the way round. Two of them run along the first cliff's crack.
+fn compass(pixels: F64) -> List<(F64, F64)> {
+  List.filled_by(8, i => {
+    angle = (F64(i) + 0.5) * pi / 4.0
+    (pixels * angle.cos(), pixels * angle.sin())
+  })
+}
+
+test "in any window, a finger or a mouse that slips 8 pixels in any direction slides nothing" {
+  set_time_limit(120s)
+  (width, height) = each((320, 320), (320, 568), (390, 844), (667, 375), (820, 1100), (1280, 800))
+  tab = open_game_in(width, height)
+  start = pixel(tab, 535.0, 430.0)
+  for (x, y) in compass(8.0) {
+    touch(tab, start, [(x, y)])
+    tab.point_at(css("#cliff"), start.0, start.1)
+    tab.pointer_down()
+    tab.point_at(css("#cliff"), start.0 + x, start.1 + y)
+    tab.pointer_up()
+  }
+
+  expect score(tab)[1] == "0 slides, par 1"
+  expect tab.attribute("Crack A", "aria-pressed") == "true"
+}
+
+test "a tap has 8 pixels of room or 13 units, whichever is more, and a drag that returns isn't one" {
+  // While A is loose, only a tap picks B. In the large window, 13 units are just over 17 pixels.
+  (width, height, pixels, picked) = each(
+    (390, 844, 8.0, "Crack B"),
+    (390, 844, 8.5, "Crack A"),
+    (1600, 1000, 17.0, "Crack B"),
+    (1600, 1000, 17.5, "Crack A"),
+  )
+
+  tab = open_game_in(width, height, address: "/?cliff=2")
+  tab.press("a")
+  touch(tab, pixel(tab, 323.0, 337.0), [(0.0, pixels), (0.0, 0.0)])
+  expect tab.attribute(picked, "aria-pressed") == "true" and score(tab)[1] == "0 slides, par 2"
+}
+
+test "a finger can slide a single step in a window that's 320 wide, however short" {
+  // In the shortest, a step is under 5 pixels, so the finger has to go past it and come back.
+  (height, path) = each<(Int, List<(F64, F64)>)>(
+    (568, [(-4.0, -9.0)]),
+    (320, [(-4.0, -9.0)]),
+    (250, [(-4.0, -9.0), (-2.0, -4.0)]),
+  )
+
+  tab = open_game_in(320, height)
+  touch(tab, pixel(tab, 535.0, 430.0), path)
+  slide(tab, "a", -2)
+  expect score(tab) == ["2 slides, par 1", "No wrong crack, no hint"]
 }
