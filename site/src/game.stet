@@ -1,6 +1,7 @@
 // The state of the game, and the only code that changes it.
 import router
 import ./progress
+import ./play/grip { Contact }
 import ./play/motion { Motion }
 import ./play/play { Play }
 import ./play/tags { crack_near, lettering, tag_spots }
@@ -30,8 +31,9 @@ pub fn letter_of(crack: Int) -> Text {
 
 pub fn advance(seconds: F64) { @motion.advance(@play, seconds) }
 
-// A pointer's place in the section, and how near to a crack it has to be to touch it.
-pub data Touch { pointer: Int, at: Vector, reach: F64 }
+// A pointer's place in the section and in the window, and how near to a crack it has to be to touch
+// it.
+pub data Touch { pointer: Int, at: Vector, pixel: Vector, reach: F64 }
 
 fn crack_under(touch: Touch) -> Int? {
   crack_near(@mountain, @cliff, touch.at - @motion.drift, touch.reach)
@@ -43,11 +45,15 @@ pub fn press(touch: Touch) {
   // A block that's been nudged is let go first, so that the cracks are found where they're drawn.
   @play.let_go()
   @drift_at_press = @motion.drift
-  @play.press(touch.pointer, touch.at - @drift_at_press, crack_under(touch))
+  @play.press(
+    touch.pointer,
+    Contact { at: touch.at - @drift_at_press, pixel: touch.pixel },
+    crack_under(touch),
+  )
 }
 
 pub fn move(touch: Touch) {
-  @play.drag(touch.pointer, touch.at - @drift_at_press)
+  @play.drag(touch.pointer, Contact { at: touch.at - @drift_at_press, pixel: touch.pixel })
   @hovered = if @play.hand() is none and not @play.is_solved() { crack_under(touch) } else { none }
 }
 

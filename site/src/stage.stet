@@ -41,6 +41,7 @@ fn touch_of(event: PointerEvent) -> game.Touch {
   game.Touch {
     pointer: event.id,
     at: camera.to_world(Vector { x: event.x, y: event.y }),
+    pixel: Vector { x: event.client_x, y: event.client_y },
     reach: (if event.touch { 22.0 } else { 18.0 }) / camera.scale(),
   }
 }

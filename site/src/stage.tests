@@ -174,10 +174,10 @@ test "on a phone, a finger that goes a little further slides one step" {
   expect stars(tab) == "2 of 3 stars"
 }
 
-// Eight offsets of this length, all the way round. Two of them run along the first cliff's crack.
+// Eight offsets of this length, all the way round. The last runs along the first cliff's crack.
 fn compass(pixels: F64) -> List<(F64, F64)> {
   List.filled_by(8, i => {
-    angle = (F64(i) + 0.5) * pi / 4.0
+    angle = (F64(i) + 2.5) * pi / 4.0
     (pixels * angle.cos(), pixels * angle.sin())
   })
 }
@@ -187,16 +187,13 @@ test "in any window, a finger or a mouse that slips 8 pixels in any direction sl
   (width, height) = each((320, 320), (320, 568), (390, 844), (667, 375), (820, 1100), (1280, 800))
   tab = open_game_in(width, height)
   start = pixel(tab, 535.0, 430.0)
-  for (x, y) in compass(8.0) {
-    touch(tab, start, [(x, y)])
-    tab.point_at(css("#cliff"), start.0, start.1)
-    tab.pointer_down()
-    tab.point_at(css("#cliff"), start.0 + x, start.1 + y)
-    tab.pointer_up()
-  }
-
+  touch(tab, start, compass(8.0))
+  tab.point_at(css("#cliff"), start.0, start.1)
+  tab.pointer_down()
+  for (x, y) in compass(8.0) { tab.point_at(css("#cliff"), start.0 + x, start.1 + y) }
+  tab.pointer_up()
   expect score(tab)[1] == "0 slides, par 1"
-  expect tab.attribute("Crack A", "aria-pressed") == "true"
+  expect remark(tab) == "Crack A runs unbroken. Drag either block along it."
 }
 
 test "a tap has 8 pixels of room or 13 units, whichever is more, and a drag that returns isn't one" {

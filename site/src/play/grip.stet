@@ -4,11 +4,27 @@ import ../rules/fault { Lean, Side, Slip, max_slip }
 import ../world/shards { stride }
 import ../world/vector { Vector }
 
-// A pointer that has gone less far than this was tapped, and not dragged.
+// A finger slips as far on a small cliff as on a large one, so a pointer pulls nothing until it has
+// gone more than 8 pixels. The hundredth is for the browser's rounding of where it is.
+const tap_pixels = 8.01
+
+// Where the cliff is large, a pointer that pulls no whole step can go this many units and still
+// tap.
 const tap_radius = 13.0
 
+// Where a pointer is, both in the section's units and in the window's CSS pixels.
+pub data Contact { at: Vector, pixel: Vector }
+
 // The pointer that's pulling, where it went down, and the block and any crack that it landed on.
-pub data Hand { pointer: Int, start: Vector, side: Side, under: Int?, has_moved: Bool = false }
+// It `is_pulling` once it has been past `tap_pixels`, and `has_moved` once past `tap_radius` too.
+pub data Hand {
+  pointer: Int,
+  start: Contact,
+  side: Side,
+  under: Int?,
+  is_pulling: Bool = false,
+  has_moved: Bool = false,
+}
 
 // `slip` is where the block has been pulled to. A grip that's worked by keys or buttons has no
 // hand.
@@ -18,11 +34,13 @@ pub data Grip { crack: Int, lean: Lean, from: Slip, slip: F64, hand: Hand? }
 pub fn Grip.steps(self) -> Int { @slip.round().to_int_clamped(-max_slip, max_slip) - @from }
 
 // Only the part of the pointer's movement that's along the crack counts.
-pub fn Grip.pull_to(edit self, point: Vector) {
+pub fn Grip.pull_to(edit self, contact: Contact) {
   if edit @hand is some(hand) {
-    hand.has_moved = hand.has_moved or point.distance_to(hand.start) > tap_radius
+    hand.is_pulling = hand.is_pulling or contact.pixel.distance_to(hand.start.pixel) > tap_pixels
+    if not hand.is_pulling { return }
+    hand.has_moved = hand.has_moved or contact.at.distance_to(hand.start.at) > tap_radius
     half_step = stride(@lean) * F64(hand.side.sign())
-    steps = (point - hand.start).dot(half_step) / half_step.dot(half_step) / 2.0
+    steps = (contact.at - hand.start.at).dot(half_step) / half_step.dot(half_step) / 2.0
     @slip = within_reach(F64(@from) + steps)
   }
 }

@@ -3,8 +3,7 @@ import ../rules/attempt { Attempt, may_follow }
 import ../rules/cliff { Cliff, is_slide_along }
 import ../rules/fault { Fault, Side }
 import ../world/shards { distance_from }
-import ../world/vector { Vector }
-import ./grip { Grip, Hand }
+import ./grip { Contact, Grip, Hand }
 
 // The last thing that happened, for the page to remark on. Each number is a crack.
 pub type News =
@@ -125,7 +124,7 @@ pub fn Play.hint(edit self) {
 }
 
 // A pointer goes down at a point, which may be on the crack `under`.
-pub fn Play.press(edit self, pointer: Int, point: Vector, under: Int?) {
+pub fn Play.press(edit self, pointer: Int, contact: Contact, under: Int?) {
   spec is_free = old @hand() is none
   claim if is_free { only_lets_go(old self, self) } else { identical(self, old self) }
 
@@ -145,13 +144,13 @@ pub fn Play.press(edit self, pointer: Int, point: Vector, under: Int?) {
   // With only one crack there's nothing to choose, so a newcomer can drag the rock from anywhere.
   if @attempt.cliff.faults.size == 1 { @pick(0) }
   if @loose_crack() is some(crack) {
-    side: Side = if distance_from(@attempt.cliff.faults[crack], point) >= 0.0 {
+    side: Side = if distance_from(@attempt.cliff.faults[crack], contact.at) >= 0.0 {
       :right
     } else {
       :left
     }
 
-    @take_hold(crack, Hand { pointer, start: point, side, under })
+    @take_hold(crack, Hand { pointer, start: contact, side, under })
   } else if under is none {
     @picked = none
     @news = :missed
@@ -166,17 +165,23 @@ fn Play.would_switch_to(self, crack: Int) -> Bool {
 
 fn Play.take_hold(edit self, crack: Int, hand: Hand?) {
   proved require @loose_crack() == crack
+  claim not @is_pulled()
 
   from = @attempt.cliff.slips[crack]
   @grip = Grip { crack, lean: @attempt.cliff.faults[crack].lean, from, slip: F64(from), hand }
 }
 
-pub fn Play.drag(edit self, pointer: Int, point: Vector) {
+pub fn Play.drag(edit self, pointer: Int, contact: Contact) {
   claim @attempt == old @attempt and @hand()?.under == old @hand()?.under
   claim if old @hand()?.pointer != pointer { identical(self, old self) }
+  claim if old @hand() is some(hand)
+      and not hand.is_pulling
+      and contact.pixel.distance_to(hand.start.pixel) <= 8.0 {
+    identical(self, old self)
+  }
 
   if @hand()?.pointer != pointer { return }
-  if edit @grip is some(grip) { grip.pull_to(point) }
+  if edit @grip is some(grip) { grip.pull_to(contact) }
 }
 
 // A pointer comes up. If it was only a tap, it picks the crack that it went down on.
@@ -196,7 +201,7 @@ pub fn Play.release(edit self, pointer: Int) {
 
 // The play once a pointer has gone down at `start`, and once it has come up again at `end`. Only
 // the claim below calls it, and it's optional so that the claim can match on a call that returns.
-fn stroke(before: Play, start: Vector, under: Int?, end: Vector) -> (Play, Play)? {
+fn stroke(before: Play, start: Contact, under: Int?, end: Contact) -> (Play, Play)? {
   var play = before
   play.press(1, start, under)
   pressed = copy play
@@ -209,15 +214,35 @@ fn stroke(before: Play, start: Vector, under: Int?, end: Vector) -> (Play, Play)
 // didn't go on to slide a block.
 pub proof fn only_the_crack_pressed_costs_a_star(
   before: Play,
-  start: Vector,
+  start: Contact,
   under: Int?,
-  end: Vector,
+  end: Contact,
 ) {
   require before.hand() is none and not before.attempt.has_stumbled
   claim if stroke(before, start, under, end) is some((pressed, after))
       and after.attempt.has_stumbled {
     is_wrong_pick(pressed.attempt.cliff, under) and after.attempt.cliff == pressed.attempt.cliff
   }
+}
+
+// A press that never gets more than 8 pixels from where it went down adds no slide of its own,
+// whatever that is in the section's units. This function is only here for its claim.
+pub fn a_tap_slides_nothing(before: Play, start: Contact, under: Int?, path: [Contact]) -> Play {
+  require before.hand() is none
+  require every contact in path { contact.pixel.distance_to(start.pixel) <= 8.0 }
+  claim only_lets_go(before, result) and result.grip is none
+
+  var play = before
+  play.press(1, start, under)
+  spec pressed = play
+  for contact in path {
+    invariant identical(play, pressed)
+
+    play.drag(1, contact)
+  }
+
+  play.release(1)
+  play
 }
 
 // Moves the block on the right of the picked crack down by some steps, and keeps hold of it.

@@ -1,4 +1,5 @@
 import ../rules/fault { Point }
+import ../world/vector { Vector }
 
 // The older crack leans right. The younger is upright at x = 500, where a step is 26 high.
 fn crossed() -> Play {
@@ -6,9 +7,12 @@ fn crossed() -> Play {
   Play([Fault { through, lean: :right, throw: 2 }, Fault { through, lean: :upright, throw: 3 }])
 }
 
+// These tests have a pixel for each of the section's units.
+fn contact(at: Vector) -> Contact { Contact { at, pixel: at } }
+
 fn pull(edit play: Play, x: F64, by: Vector, under: Int?) {
-  play.press(1, Vector { x, y: 300.0 }, under)
-  play.drag(1, Vector { x, y: 300.0 } + by)
+  play.press(1, contact(Vector { x, y: 300.0 }), under)
+  play.drag(1, contact(Vector { x, y: 300.0 } + by))
   play.release(1)
 }
 
@@ -45,8 +49,8 @@ test "once a crack is picked, a drag from an older one moves the block, and a ta
 test "a drag from a broken crack that comes back to where it began isn't a tap on that crack" {
   var play = crossed()
   play.pick(1)
-  play.press(1, Vector { x: 700.0, y: 300.0 }, 0)
-  for y in [250.0, 300.0] { play.drag(1, Vector { x: 700.0, y }) }
+  play.press(1, contact(Vector { x: 700.0, y: 300.0 }), 0)
+  for y in [250.0, 300.0] { play.drag(1, contact(Vector { x: 700.0, y })) }
   play.release(1)
   expect play.picked == 1 and not play.attempt.has_stumbled
 }
@@ -73,10 +77,10 @@ test "a drag from a mended seam moves the loose block, and doesn't reopen the se
 
 test "a second finger can't take over a drag, or end it" {
   var play = crossed()
-  play.press(1, Vector { x: 505.0, y: 300.0 }, 1)
-  play.press(2, Vector { x: 400.0, y: 300.0 }, 0)
-  play.drag(1, Vector { x: 505.0, y: 274.0 })
-  play.drag(2, Vector { x: 400.0, y: 600.0 })
+  play.press(1, contact(Vector { x: 505.0, y: 300.0 }), 1)
+  play.press(2, contact(Vector { x: 400.0, y: 300.0 }), 0)
+  play.drag(1, contact(Vector { x: 505.0, y: 274.0 }))
+  play.drag(2, contact(Vector { x: 400.0, y: 600.0 }))
   play.release(2)
   expect play.attempt.slides == 0 and play.shown_slips() == [2.0, 2.0]
   play.release(1)
@@ -185,8 +189,8 @@ test "whatever the player does, only the picked crack is held, and only if it's 
     match move {
       :pick(crack) => play.pick(crack)
       :press(is_first, y, under) =>
-        play.press(finger(is_first), Vector { y: F64(y) }, under.map(it => Int(it)))
-      :drag(is_first, y) => play.drag(finger(is_first), Vector { y: F64(y) })
+        play.press(finger(is_first), contact(Vector { y: F64(y) }), under.map(it => Int(it)))
+      :drag(is_first, y) => play.drag(finger(is_first), contact(Vector { y: F64(y) }))
       :release(is_first) => play.release(finger(is_first))
       :nudge(is_down) => play.nudge(if is_down { 1 } else { -1 })
       :let_go => play.let_go()
