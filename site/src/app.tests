@@ -49,6 +49,16 @@ test "a hint costs a star, by its button or by its key" {
   expect score(tab) == ["1 slide, par 1", "A wrong crack or a hint"]
 }
 
+test "a hint puts back a block that's held, and costs just the one star" {
+  tab = open_game()
+  before = column(tab, 800.0, 420.0)
+  for key in ["a", "up", "h"] { tab.press(key) }
+  wait(1s)
+  expect score(tab)[1] == "0 slides, par 1" and column(tab, 800.0, 420.0) == before
+  for key in ["up", "up", "up", "enter"] { tab.press(key) }
+  expect stars(tab) == "2 of 3 stars"
+}
+
 test "Ctrl+Z undoes a slide, but not the wrong pick before it" {
   tab = open_game("/?cliff=2")
   tab.press("b")
