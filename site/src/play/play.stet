@@ -33,6 +33,10 @@ pub type Play {
       and grip.lean == @attempt.cliff.faults[grip.crack].lean
   }
   claim every method { may_follow(old @attempt, @attempt) }
+  // A slide is only counted when the player lets go of a block, or goes on to another.
+  claim every method except [let_go, pick, press, release] {
+    @attempt.slides == old @attempt.slides
+  }
   // Only a hint, or one of the three ways to pick a crack, can be a stumble.
   claim every method except [hint, pick, press, release] {
     @attempt.has_stumbled == old @attempt.has_stumbled
@@ -110,9 +114,9 @@ pub fn Play.pick(edit self, crack: Int) {
 }
 
 pub fn Play.hint(edit self) {
-  claim only_lets_go(old self, self)
-
-  // A hint always costs the star, unless letting go has mended the cliff and there's none to give.
+  // Any block that's held goes back, even from home, so the third star is all that a hint can cost.
+  claim @grip is none and @attempt.slides == old @attempt.slides
+  claim @attempt.cliff == old @attempt.cliff and @attempt.history == old @attempt.history
   claim @attempt.has_stumbled == (old @attempt.has_stumbled or not @is_solved())
   claim @picked == @attempt.cliff.latest_break()
 
