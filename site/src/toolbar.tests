@@ -42,12 +42,13 @@ test "the buttons move a block only once its crack is picked" {
   expect score(tab)[1] == "1 slide, par 1"
 }
 
-test "Escape drops a drag, so that the pointer coming up slides nothing" {
+test "Escape or a hint drops a drag, so that the pointer coming up slides nothing" {
+  key = each("escape", "h")
   tab = open_game()
   point(tab, 540.0, 430.0)
   tab.pointer_down()
   point(tab, 510.0, 358.0)
-  tab.press("escape")
+  tab.press(key)
   tab.pointer_up()
   expect score(tab) == ["1 break in the trail", "0 slides, par 1"]
 }

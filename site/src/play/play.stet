@@ -120,7 +120,7 @@ pub fn Play.hint(edit self) {
   claim @attempt.has_stumbled == (old @attempt.has_stumbled or not @is_solved())
   claim @picked == @attempt.cliff.latest_break()
 
-  @let_go()
+  @put_back()
   crack = @attempt.cliff.latest_break() else return
   @attempt.stumble()
   @picked = crack

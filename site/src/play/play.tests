@@ -132,7 +132,7 @@ test "a hint costs the third star" {
   expect play.attempt.slides == 2 and play.attempt.stars() == 2
 }
 
-test "a hint costs nothing if the block that it lets go of mends the cliff" {
+test "a hint puts back even a block that would have mended the cliff" {
   var play = crossed()
   for (crack, steps) in [(1, -3), (0, -2)] {
     play.pick(crack)
@@ -140,7 +140,9 @@ test "a hint costs nothing if the block that it lets go of mends the cliff" {
   }
 
   play.hint()
-  expect play.attempt.stars() == 3 and play.picked is none
+  expect play.shown_slips() == [2.0, 0.0] and play.attempt.slides == 1 and play.news == :hinted(0)
+  finish(edit play)
+  expect play.attempt.stars() == 2
 }
 
 test "undo doesn't win back the star for a wrong pick" {
