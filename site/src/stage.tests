@@ -224,3 +224,20 @@ test "a finger can slide a single step in a window that's 320 wide, however shor
   slide(tab, "a", -2)
   expect score(tab) == ["2 slides, par 1", "No wrong crack, no hint"]
 }
+
+test "the block stays under the pointer, however slowly it's dragged" {
+  rest = each(1s, 0s, 200ms, 5s)
+  tab = open_game_in(1280, 800)
+  point(tab, 535.0, 430.0)
+  tab.pointer_down()
+  for (x, y, steps) in [
+    (525.0, 406.0, "1 step"), (515.0, 382.0, "2 steps"), (505.0, 358.0, "3 steps"),
+  ] {
+    point(tab, x, y)
+    wait(rest)
+    expect remark(tab) == "The right block is {steps} up. Let go to leave it there."
+  }
+
+  tab.pointer_up()
+  expect score(tab) == ["1 slide, par 1", "No wrong crack, no hint"]
+}
