@@ -1,5 +1,5 @@
 import math { pi }
-import test_tabs { css, wait }
+import test_tabs { BrowserTab, css, wait }
 import ./helpers {
   color, column, drag, mend, mismatches, open_game, open_game_in, pixel, point, remark, score,
   slide, stars, touch,
@@ -240,4 +240,27 @@ test "the block stays under the pointer, however slowly it's dragged" {
 
   tab.pointer_up()
   expect score(tab) == ["1 slide, par 1", "No wrong crack, no hint"]
+}
+
+test "on a phone, a tap picks a crack from 15 pixels to its left, and not from 45" {
+  (left, picked) = each<(F64, List<Text>)>((15.0, ["A"]), (45.0, []))
+  tab = open_game_in(390, 844, address: "/?cliff=2")
+  expect picked_by_tap(tab, left) == picked
+}
+
+test "a finger reaches a crack from the same number of pixels away, on any screen" {
+  set_time_limit(120s)
+
+  // The crack is at 45 degrees, so these taps are 24 and 20 pixels from it.
+  (width, height) = each((320, 568), (390, 844), (820, 1100), (1600, 1000))
+  tab = open_game_in(width, height, address: "/?cliff=2")
+  expect picked_by_tap(tab, 34.0) == []
+  expect picked_by_tap(tab, 28.0) == ["A"]
+}
+
+// Taps some pixels to the left of a point on the second cliff's crack A.
+fn picked_by_tap(tab: BrowserTab, left: F64) -> List<Text> {
+  (x, y) = pixel(tab, 350.0, 580.0)
+  touch(tab, (x - left, y), [])
+  tab.texts(css(".cracks [aria-pressed=true]"))
 }
