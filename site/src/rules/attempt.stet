@@ -1,6 +1,7 @@
 // One try at a cliff, and the stars that it earns.
+import json { Json }
 import ./cliff { Cliff, is_one_slide, is_slide_along }
-import ./fault { Fault }
+import ./fault { Fault, Slip }
 
 pub type Stars = Int where 0 <= it <= 3
 
@@ -15,7 +16,16 @@ pub type Attempt {
   claim every i in 1..@history.size { is_one_slide(@history[i], @history[i - 1]) }
   claim if @history.last() is some(latest) { is_one_slide(@cliff, latest) }
   claim every earlier in @history { not earlier.is_whole() }
+  // It began as the earthquakes left it, and each of those slides moved the rock and was counted.
+  claim is_untouched(@history.first() else @cliff)
+  claim every i in 1..@history.size { @history[i].slips != @history[i - 1].slips }
+  claim if @history.last() is some(latest) { @cliff.slips != latest.slips }
+  claim @slides >= @history.size
   claim every method { may_follow(old self, self) }
+
+spec fn is_untouched(cliff: Cliff) -> Bool {
+  every i in 0..cliff.faults.size { cliff.slips[i] == cliff.faults[i].throw }
+}
 
 // What holds across any one move, whichever it is. The rock moves by one slide at most, and not at
 // all once it's whole. No slide is taken off the count, and no stumble is forgiven.
@@ -89,4 +99,52 @@ pub fn Attempt.stars(self) -> Stars {
 
   if not @cliff.is_whole() { return 0 }
   1 + (if @is_within_par() { 1 } else { 0 }) + (if @has_stumbled { 0 } else { 1 })
+}
+
+// Whether the player would lose anything, or win anything back, by starting again.
+pub fn Attempt.is_under_way(self) -> Bool {
+  not @cliff.is_whole() and (@slides > 0 or @has_stumbled)
+}
+
+// An attempt as it's kept between visits. `positions` has the slips of each cliff in its history,
+// and then the present ones. Anyone can edit what's kept, so a snapshot promises nothing.
+pub data Snapshot { positions: List<List<Slip>>, slides: Int, has_stumbled: Bool }
+pub Snapshot is Json
+
+pub fn Attempt.snapshot(self) -> Snapshot {
+  positions = @history.map(cliff => cliff.slips) + [@cliff.slips]
+  Snapshot { positions, slides: @slides, has_stumbled: @has_stumbled }
+}
+
+// Nobody could have made this many slides, and a count far beyond it would overflow in play.
+const impossible_slides = 1 << 62
+
+// Makes a snapshot's slides again, and gives none unless they lead to an attempt that's under way.
+pub fn Attempt.resume(faults: [Fault], snapshot: Snapshot) -> Attempt? {
+  claim if result is some(attempt) {
+    attempt.cliff.faults == faults and attempt.is_under_way() and attempt.snapshot() == snapshot
+  }
+
+  var attempt = Attempt(faults)
+  if snapshot.positions.first() != attempt.cliff.slips { return none }
+  for i in 1..snapshot.positions.size {
+    if not attempt.slide_to(snapshot.positions[i]) { return none }
+  }
+
+  // Slides that were undone have left the history, but they still count.
+  if not (attempt.slides <= snapshot.slides < impossible_slides) { return none }
+  resumed = Attempt { ..attempt, slides: snapshot.slides, has_stumbled: snapshot.has_stumbled }
+  if resumed.is_under_way() { resumed } else { none }
+}
+
+// Returns whether one slide has brought the rock to these slips.
+fn Attempt.slide_to(edit self, slips: [Slip]) -> Bool {
+  if slips.size != @cliff.slips.size { return false }
+  for crack, slip in slips {
+    if slip != @cliff.slips[crack] {
+      return @slide(crack, slip - @cliff.slips[crack]) and @cliff.slips == slips
+    }
+  }
+
+  false
 }
