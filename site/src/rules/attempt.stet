@@ -17,6 +17,7 @@ pub type Attempt {
   claim if @history.last() is some(latest) { is_one_slide(@cliff, latest) }
   claim every earlier in @history { not earlier.is_whole() }
   // It began as the earthquakes left it, and each of those slides moved the rock and was counted.
+  claim every earlier in @history { earlier.faults == @cliff.faults }
   claim is_untouched(@history.first() else @cliff)
   claim every i in 1..@history.size { @history[i].slips != @history[i - 1].slips }
   claim if @history.last() is some(latest) { @cliff.slips != latest.slips }
@@ -119,15 +120,33 @@ pub fn Attempt.snapshot(self) -> Snapshot {
 // Nobody could have made this many slides, and a count far beyond it would overflow in play.
 const impossible_slides = 1 << 62
 
+spec fn is_snapshot_of(left: Attempt, faults: [Fault], snapshot: Snapshot) -> Bool {
+  left.cliff.faults == faults
+    and left.snapshot() == snapshot
+    and left.is_under_way()
+    and left.slides < impossible_slides
+}
+
 // Makes a snapshot's slides again, and gives none unless they lead to an attempt that's under way.
 pub fn Attempt.resume(faults: [Fault], snapshot: Snapshot) -> Attempt? {
   claim if result is some(attempt) {
     attempt.cliff.faults == faults and attempt.is_under_way() and attempt.snapshot() == snapshot
   }
 
+  claim every left: Attempt {
+    if is_snapshot_of(left, faults, snapshot) { result == left }
+  }
+
   var attempt = Attempt(faults)
   if snapshot.positions.first() != attempt.cliff.slips { return none }
   for i in 1..snapshot.positions.size {
+    invariant every left: Attempt {
+      if is_snapshot_of(left, faults, snapshot) {
+        attempt.history == left.history[..i - 1]
+          and attempt.cliff == (left.history.get(i - 1) else left.cliff)
+      }
+    }
+
     if not attempt.slide_to(snapshot.positions[i]) { return none }
   }
 
@@ -139,6 +158,15 @@ pub fn Attempt.resume(faults: [Fault], snapshot: Snapshot) -> Attempt? {
 
 // Returns whether one slide has brought the rock to these slips.
 fn Attempt.slide_to(edit self, slips: [Slip]) -> Bool {
+  claim every next: Cliff {
+    if next.slips == slips
+        and slips != old @cliff.slips
+        and is_one_slide(next, old @cliff)
+        and not old @cliff.is_whole() {
+      result and @cliff == next
+    }
+  }
+
   if slips.size != @cliff.slips.size { return false }
   for crack, slip in slips {
     if slip != @cliff.slips[crack] {
