@@ -5,6 +5,7 @@ import ./play/grip { Contact }
 import ./play/motion { Motion }
 import ./play/play { Play }
 import ./play/tags { crack_near, lettering, tag_spots }
+import ./unfinished
 import ./world/mountain { Mountain, slips_of }
 import ./world/place { Chapter, Place }
 import ./world/site { Site }
@@ -13,7 +14,7 @@ import ./world/wild { FaultCount, WildSeed, deal_site }
 
 pub var place = first_place()
 pub var mountain = Mountain(@place.site())
-pub var play = Play(@mountain.site.faults)
+pub var play = opening_play(@place, @mountain.site)
 pub var motion = Motion { slips: @play.shown_slips() }
 pub var hovered: Int? = none
 
@@ -39,17 +40,23 @@ fn crack_under(touch: Touch) -> Int? {
   crack_near(@mountain, @cliff, touch.at - @motion.drift, touch.reach)
 }
 
+// Makes a move, and has the browser keep what it leaves if it slid, undid a slide or lost the star.
+fn make(change: fn(edit Play)) {
+  before = copy @play.attempt
+  change(edit @play)
+  if @play.attempt == before { return }
+  if @play.is_solved() { unfinished.forget(@place) } else { unfinished.keep(@place, @play.attempt) }
+}
+
 pub fn press(touch: Touch) {
   if @play.hand() is not none { return }
 
   // A block that's been nudged is let go first, so that the cracks are found where they're drawn.
-  @play.let_go()
+  make(it => it.let_go())
   @drift_at_press = @motion.drift
-  @play.press(
-    touch.pointer,
-    Contact { at: touch.at - @drift_at_press, pixel: touch.pixel },
-    crack_under(touch),
-  )
+  contact = Contact { at: touch.at - @drift_at_press, pixel: touch.pixel }
+  under = crack_under(touch)
+  make(it => it.press(touch.pointer, contact, under))
 }
 
 pub fn move(touch: Touch) {
@@ -57,24 +64,41 @@ pub fn move(touch: Touch) {
   @hovered = if @play.hand() is none and not @play.is_solved() { crack_under(touch) } else { none }
 }
 
-pub fn release(pointer: Int) { @play.release(pointer) }
+pub fn release(pointer: Int) { make(it => it.release(pointer)) }
 pub fn leave() { @hovered = none }
-pub fn put_back() { @play.put_back() }
-pub fn pick(crack: Int) { @play.pick(crack) }
-pub fn nudge(steps: Int) { @play.nudge(steps) }
-pub fn let_go() { @play.let_go() }
-pub fn undo() { @play.undo() }
-pub fn hint() { @play.hint() }
+pub fn put_back() { make(it => it.put_back()) }
+pub fn pick(crack: Int) { make(it => it.pick(crack)) }
+pub fn nudge(steps: Int) { make(it => it.nudge(steps)) }
+pub fn let_go() { make(it => it.let_go()) }
+pub fn undo() { make(it => it.undo()) }
+pub fn hint() { make(it => it.hint()) }
 
 pub fn start_over() {
-  @play = Play(@mountain.site.faults)
+  unfinished.forget(@place)
+  begin(Play(@mountain.site.faults))
+}
+
+fn begin(take opening: Play) {
+  @play = opening
   @motion = Motion { slips: @play.shown_slips() }
   @hovered = none
 }
 
+fn opening_play(destination: Place, site: Site) -> Play {
+  unfinished.resume(destination, site.faults) else Play(site.faults)
+}
+
 // A link can name a cliff. Otherwise the player goes on from where they'd got to.
 fn first_place() -> Place {
-  Place.parse(router.query("cliff") else "") else :charted(progress.first_unmended() else 1)
+  linked_place() else unfinished.find_place() else :charted(progress.first_unmended() else 1)
+}
+
+fn linked_place() -> Place? { Place.parse(try router.query("cliff")) }
+fn show_address() { router.replace("?cliff={@place.code()}") }
+
+// A cliff that comes back unasked has to stay through a reload, even once it's no longer kept.
+task name_resumed_cliff {
+  if linked_place() is none and @play.news == :resumed { show_address() }
 }
 
 fn arrive(destination: Place, take site: Site) {
@@ -83,8 +107,8 @@ fn arrive(destination: Place, take site: Site) {
 
   @place = destination
   @mountain = Mountain(site)
-  start_over()
-  router.replace("?cliff={destination.code()}")
+  begin(opening_play(destination, @mountain.site))
+  show_address()
 }
 
 // Choosing the cliff that's being played is a way back to it, and keeps its slides.

@@ -1,5 +1,5 @@
 // What each thing that the player does comes to: picking a crack, pulling a block and letting go.
-import ../rules/attempt { Attempt, may_follow }
+import ../rules/attempt { Attempt, Snapshot, may_follow }
 import ../rules/cliff { Cliff, is_slide_along }
 import ../rules/fault { Fault, Side }
 import ../world/shards { distance_from }
@@ -8,6 +8,7 @@ import ./grip { Contact, Grip, Hand }
 // The last thing that happened, for the page to remark on. Each number is a crack.
 pub type News =
   | arrived
+  | resumed
   | picked(Int)
   | hinted(Int)
   | refused(Int)
@@ -64,6 +65,14 @@ pub fn Play.new(faults: [Fault]) -> Play {
   claim result.attempt == Attempt(faults) and result.picked is none
 
   Play { attempt: Attempt(faults) }
+}
+
+// Only the attempt comes back, with no crack picked and so no block held.
+pub fn Play.resume(faults: [Fault], snapshot: Snapshot) -> Play? {
+  claim result?.attempt == Attempt.resume(faults, snapshot)
+  claim if result is some(play) { play.picked is none and play.grip is none }
+
+  Play { attempt: try Attempt.resume(faults, snapshot), news: :resumed }
 }
 
 pub fn Play.is_solved(self) -> Bool {
