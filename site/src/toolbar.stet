@@ -86,7 +86,7 @@ fn describe_play() -> Text {
   if game.play.grip is some(grip) and grip.steps() != 0 { return describe(grip) }
   match game.play.news {
     :arrived => game.mountain.site.note
-    :resumed => "You're carrying on where you left off. Restart gives you a fresh try."
+    :resumed => "You're carrying on where you left off."
     :picked(crack) if game.play.is_mended(crack) =>
       "{name(crack)} is mended. Sliding it would break the rock again."
     :picked(crack) => "{name(crack)} runs unbroken. Drag either block along it."

@@ -11,15 +11,25 @@ import ./world/place { Place }
 data Unfinished { cliff: Text, attempt: Snapshot }
 Unfinished is Json
 
-live saved = storage.slot<Unfinished?>("unfinished", none)
+const slot_name = "unfinished"
+
+// The notice of a failed save would cover a phone's tools in the middle of play.
+live saved = storage.slot<Unfinished?>(slot_name, none, shows_notice: false)
+
+fn save(kept: Unfinished?) {
+  @saved.set(kept)
+
+  // An older copy would come back with stars that have since been lost, or after Restart.
+  if @saved.has_failed { _ = Storage.set(:local, slot_name, none) }
+}
 
 pub fn keep(place: Place, attempt: Attempt) {
-  @saved.set(Unfinished { cliff: place.code(), attempt: attempt.snapshot() })
+  save(Unfinished { cliff: place.code(), attempt: attempt.snapshot() })
 }
 
 // If it's another cliff that's kept, that one stays.
 pub fn forget(place: Place) {
-  if @saved.value?.cliff == place.code() { @saved.set(none) }
+  if @saved.value?.cliff == place.code() { save(none) }
 }
 
 // The play that was left at a place, which has these faults.

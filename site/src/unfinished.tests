@@ -1,10 +1,12 @@
-import test_tabs { BrowserTab, css, wait }
-import ./helpers { column, drag, mend, open_game, point, remark, score, site_name, slide, stars }
+import test_tabs { BrowserTab, wait }
+import ./helpers {
+  column, drag, mend, open_game, open_game_in, remark, score, site_name, slide, stars,
+}
 import ./world/charted { charted }
 
 with test_tabs
 
-const carrying_on = "You're carrying on where you left off. Restart gives you a fresh try."
+const carrying_on = "You're carrying on where you left off."
 
 // The third cliff is mended by C three steps up, A two down and B three down.
 fn begin_third_cliff() -> BrowserTab {
@@ -32,6 +34,7 @@ test "a reload keeps the rock, the slides and the lost star, until the cliff is 
 }
 
 test "a wild cliff comes back when none is named, with every step of Undo, until Restart" {
+  set_time_limit(120s)
   tab = open_game("/?cliff=5-4242")
   fresh = [200.0, 500.0, 800.0].map(x => column(tab, x, 380.0))
   slide(tab, "d", 2)
@@ -69,6 +72,7 @@ test "only the last cliff that was slid is kept, without the block that was bein
 }
 
 test "the cliff comes back by its card, its link, a bad link or no link" {
+  set_time_limit(120s)
   link = each<Str?>(none, "/?cliff=3", "/?cliff=12-x", "/")
   tab = begin_third_cliff()
   choose(tab, "Crossbones Cove")
@@ -87,4 +91,143 @@ test "Restart gives a fresh try at all three stars, which a reload doesn't take 
   if each(false, true) { tab.reload() }
   mend(tab, charted[2])
   expect stars(tab) == "3 of 3 stars"
+}
+
+// What's kept of the third cliff after one slide has left it with these slips, oldest first.
+fn kept_text(slips: Str) -> Text {
+  `{"cliff":"3","attempt":{"positions":[[-3,-2,3],` + slips + `],"slides":1,"has_stumbled":false}}`
+}
+
+test "a cliff is kept in the form that earlier visits left" {
+  expect begin_third_cliff().stored(:local, "unfinished") == kept_text("[-3,-2,0]")
+}
+
+test "if what's kept is impossible or is nonsense, the cliff opens fresh and the stars are unharmed" {
+  set_time_limit(120s)
+  tab = open_game()
+  slide(tab, "a", -3)
+  sound = kept_text("[-3,-2,0]")
+  damaged: List<Text> = [
+    kept_text("[0,-2,3]"),  // B is mended, though A and C haven't moved.
+    kept_text("[-3,-2,7]"),
+    sound.replace(`"cliff":"3"`, `"cliff":"33"`),
+    sound.replace(`,"has_stumbled":false`, ""),
+    "nonsense",
+  ]
+
+  for text in damaged {
+    tab.store(:local, "unfinished", text)
+    tab.visit("/")
+    expect site_name(tab) == "Crossbones Cove"
+    tab.visit("/?cliff=3")
+    expect remark(tab) == charted[2].note and score(tab)[1] == "0 slides, par 3"
+    slide(tab, "c", -3)
+    expect tab.stored(:local, "unfinished") == sound
+  }
+
+  tab.click("Cliffs")
+  expect tab.is_visible("Thunder Gap, 3 of 3 stars")
+}
+
+test "play goes on if the browser can't save, with nothing in the way of the tools" {
+  set_time_limit(120s)
+  tab = open_game_in(390, 844, address: "/?cliff=3")
+  tab.set_storage_full(true)
+  for button in ["Crack C", "Slide up", "Slide up", "Slide up", "Let go"] { tab.click(button) }
+  for button in ["Crack A", "Slide down", "Slide down", "Let go"] { tab.click(button) }
+  choose(tab, "Thunder Gap")
+  choose(tab, "Three Widows")
+  slide(tab, "b", 3)
+  expect stars(tab) == "3 of 3 stars"
+}
+
+test "after a save has failed, the cliff doesn't come back as it was before that move" {
+  button = each("Hint", "Undo", "Restart")
+  tab = begin_third_cliff()
+  tab.set_storage_full(true)
+  tab.click(button)
+  tab.reload()
+  expect remark(tab) == charted[2].note and score(tab)[1] == "0 slides, par 3"
+}
+
+test "once the browser can save again, the next move keeps everything" {
+  tab = begin_third_cliff()
+  tab.set_storage_full(true)
+  tab.press("h")
+  tab.set_storage_full(false)
+  slide(tab, "a", 2)
+  tab.reload()
+  slide(tab, "b", 3)
+  expect score(tab) == ["3 slides, par 3", "A wrong crack or a hint"]
+}
+
+test "nothing at another cliff drops the kept one, short of leaving that one unfinished" {
+  tab = open_game("/?cliff=2")
+  slide(tab, "a", 3)
+  choose(tab, "Thunder Gap")
+  for key in ["a", "up", "escape", "up", "down", "enter", "up", "ctrl+z", "ctrl+z"] {
+    tab.press(key)
+  }
+
+  tab.click("Restart")
+  slide(tab, "a", -3)
+  tab.click("Next cliff")
+  expect remark(tab) == carrying_on and score(tab)[1] == "1 slide, par 2"
+}
+
+test "of two tabs, the one that last slid, undid a slide or lost the star has its cliff kept" {
+  set_time_limit(120s)
+  (first, second, third) = (begin_third_cliff(), open_game("/?cliff=2"), open_game())
+  second.press("b")
+  expect unnamed_cliff(third) == "Crossbones Cove"
+  first.press("ctrl+z")
+  expect unnamed_cliff(third) == "Three Widows"
+
+  // The second tab's star has already gone, and its cliff is no longer the kept one.
+  second.press("h")
+  second.click("Restart")
+  expect unnamed_cliff(third) == "Three Widows"
+}
+
+fn unnamed_cliff(tab: BrowserTab) -> Text {
+  tab.visit("/")
+  site_name(tab)
+}
+
+test "every way to slide, to undo or to lose the star is kept at once" {
+  set_time_limit(120s)
+  way = each(Way.all)
+  tab = open_game("/?cliff=2")
+  if way is :enter | :next_crack | :press_elsewhere | :undo {
+    for key in ["a", "down", "down", "down"] { tab.press(key) }
+  }
+
+  match way {
+    :enter => tab.press("enter")
+    :next_crack | :wrong_key => tab.press("b")
+    :press_elsewhere => drag(tab, (800.0, 430.0), (0.0, 0.0))
+    :drag => drag(tab, (610.0, 330.0), (-54.0, 54.0))
+    :undo => for key in ["enter", "ctrl+z"] { tab.press(key) }
+    :hint => tab.press("h")
+    :wrong_press => drag(tab, (323.0, 337.0), (0.0, 0.0))
+  }
+
+  before = score(tab)
+  tab.reload()
+  expect remark(tab) == carrying_on and score(tab) == before
+  if way.stars < 3 { slide(tab, "a", 3) }
+  slide(tab, "b", -3)
+  expect stars(tab) == "{way.stars} of 3 stars"
+}
+
+// Each either mends the second cliff's crack A, or costs a star and leaves it to be mended.
+table Way         | stars: Int {
+  enter           | 3
+  next_crack      | 3
+  press_elsewhere | 3
+  drag            | 3
+  undo            | 2
+  hint            | 2
+  wrong_key       | 2
+  wrong_press     | 2
 }
