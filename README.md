@@ -54,7 +54,9 @@ which you slid, undid a slide or lost the third star.
   at another cliff doesn't, nor does Restart at another. Nor does mending Thunder Gap with your first
   slide and no hint, since that leaves nothing unfinished to take its place.
 - If what's kept can't be read, or the rules couldn't have led to it, it's ignored. The cliff opens
-  fresh, and the best stars are unharmed. If the browser can't save, play goes on.
+  fresh, and the best stars are unharmed.
+- If the browser can't save the cliff, play goes on with no notice. Any older copy is dropped, so a
+  reload then opens the cliff fresh.
 - Each tab plays on with its own rock, and what's kept is from the latest such move in any of them.
 
 ### Limits
@@ -93,6 +95,9 @@ About the player's moves, in any order, in `rules/attempt.stet` and `play/play.s
   by one such slide at most, and not at all once it's mended.
 - **A block is only held at an unbroken crack.** Letting go is never refused, and counts one slide if
   the block has moved. Holding it or putting it back counts none.
+- **A tap or a hint never adds a slide of its own.** A press that stays within 8 pixels only lets go of
+  a block that had already been nudged, as any press does. A hint leaves no block held, and the rock,
+  the count of slides and Undo as they were.
 - **Undo goes back through the earlier positions exactly,** latest first, and the slides still count.
   If a block is being held away from where it was, Undo only puts that back.
 - **The third star is lost by a hint, or by picking a broken crack that's unmended, and by nothing
@@ -101,14 +106,24 @@ About the player's moves, in any order, in `rules/attempt.stet` and `play/play.s
   slide a block. While another crack is loose, a press on a broken one is a pick only if it ends as a
   tap. A press first lets go of a block that's been nudged, so if that mends its crack, none is loose.
 
+About the cliff that's kept, in `rules/attempt.stet`:
+
+- **A cliff that comes back is one that legal slides led to,** whatever was kept. It's unmended, its
+  Undo leads back a slide at a time to where the earthquakes left it, and each of those slides is
+  counted. No block is held.
+- **Leaving and returning never changes the stars that it can still earn.** The snapshot of any
+  unfinished try, with fewer than 2^62 slides, comes back with the same rock, count, lost star and
+  Undo. Saving that snapshot after each move, and finding it again, are only tested.
+
 About links, in `site/src/world`: a cliff's code, such as `5-4242`, reads back as that cliff. Each
 cliff that the player goes on to, including a new wild one, is the one that its code opens. Putting
 that code in the address is only tested.
 
-The proofs of the moves stop at `Play`. They're told which crack is under the pointer, and take as
-given how many steps a block has been pulled and whether a press was a tap. Working those out is only
-tested, and so are the handlers that call `Play`, and Restart, which replaces it. No proof says that
-a call won't panic, or that the search for a wild cliff ends.
+The proofs of the moves stop at `Play`. They're told where the pointer is and which crack is under it.
+Once it has gone more than 8 pixels, they take as given how many steps a block has been pulled and
+whether the press was a tap. Working those out is only tested, and so are the handlers that call
+`Play`, and Restart, which replaces it. No proof says that a call won't panic, or that the search for
+a wild cliff ends.
 
 ### Checked on every call
 
@@ -138,16 +153,20 @@ mostly in positions that only a wrong slide leads to.
   page tests read pixels back: the footprints of all nine mended cliffs, the layers on both sides of
   each crack in five of them, and the layers of one that's still broken. A block is drawn between
   steps while it's moving.
+- **Which cliff is kept, when it's dropped, and each way that it comes back,** along with damaged
+  saves, full storage and several tabs.
+- **A tap's room and a finger's reach,** in windows from 320 to 1,600 wide, that a finger can slide one
+  step in the narrowest, and that a block stays under a pointer however slowly it's dragged.
 - Dragging, the keys, that the right mouse button does nothing, the saved stars, the replay, that
   the menu keeps a half-mended cliff, and the bar's layout in windows down to 320 by 320.
 
-Nothing tests how it sounds, and nobody has listened to it.
+Nothing tests which tag pointing lights, or how the game sounds, and nobody has listened to it.
 
 ## Where things are
 
 | In `site/src` | |
 |-|-|
-| `rules/` | Faults, slides and stars. `grains.stet` says what they mean, and `laws.stet` and `jogs.stet` prove it |
+| `rules/` | Faults, slides, stars and snapshots. `grains.stet` says what they mean, and `laws.stet` and `jogs.stet` prove it |
 | `world/` | The land, the shards that faults cut it into, and the charted and wild cliffs |
 | `play/` | What presses, drags and nudges do, as plain values |
 | `history/` | The replay's script, and how the creatures are built and walk |
