@@ -40,10 +40,55 @@ at goes back to it as it was, unless it's mended.
 - **Pointing lights the tag of the crack that a press would pick.** At a crossing, that favors the
   unbroken one.
 
+### Break your own
+
+The list of cliffs has a workshop, which starts with the mountain of the cliff that you're at, whole.
+
+1. Draw a line across the rock. It snaps to the nearest of the seven leans. Drag the line to move it,
+   or one of its knobs to turn it.
+2. Drag the rock on either side, 1 to 4 steps along the line. The line and the bar show whether that
+   would be fair.
+3. Let go, and that's an earthquake. A tap, Escape or no steps makes none.
+
+With a keyboard, ← and → lay a line and move it by 10 units, or by 1 with Shift. Q and E turn it, ↑ and
+↓ slide the block, and Enter lets go. Escape puts the block back, or rubs out the line if none is held.
+
+- **A cliff has seven earthquakes at most, and no more than two in a row with the same lean.**
+- **An earthquake is refused unless the cliff would pass every check that a new wild one passes.** The
+  rock goes back, the line stays, the bar says why, and any crack at fault is marked in red.
+- **Surprise me** adds one fair earthquake, or says within two seconds that it found none. Anything else
+  that you do to the rock or the line calls the search off.
+- **Undo** takes back the latest earthquake, and rubs out any line. As in the game, if a block is being
+  held away from where it was, Undo only puts that back.
+- **Start again** gives the whole mountain of the cliff that was last open, with no name.
+- **A name** has up to 30 characters, counted as a reader would, so a flag or a letter with its accents
+  is one. Any more are cut off. One that's empty or all spaces shows as "Nameless Crag".
+- **A made cliff is played like any other,** but its stars aren't saved, and once it's mended "Break
+  your own" takes the place of "Next cliff".
+
+### Links
+
+Every cliff has "Copy link", and so does a draft with an earthquake. If the browser won't copy, the link
+is shown to be selected. A made cliff's link holds its mountain, earthquakes and name, in a form that
+can't be read at a glance, though it's no secret from someone who decodes it.
+
+A link that can't be read, has been cut short, or holds a cliff that the workshop would have refused at
+any of its earthquakes, opens what the page would with no cliff named. The bar says that the link didn't
+work, until the next move.
+
 ### What the browser keeps
 
-It keeps your best stars at the charted cliffs, and one unfinished cliff, charted or wild: the last at
-which you slid, undid a slide or lost the third star.
+It keeps one draft from the workshop: its mountain, earthquakes and name, but not the line.
+
+- Entering the workshop goes back to the draft if it has an earthquake, and otherwise starts a new one.
+  A reload in the workshop stays there, with the draft as it was.
+- Nothing done in the workshop touches the unfinished cliff or the stars.
+- A draft that's damaged, or that the workshop would have refused, is ignored.
+- Tabs that are in the workshop share the draft, and each shows the others' changes.
+- If the browser can't save the draft, the bar says "Not saved", and work goes on.
+
+It also keeps your best stars at the charted cliffs, and one unfinished cliff, charted, wild or made:
+the last at which you slid, undid a slide or lost the third star.
 
 - It keeps that cliff's rock, its count of slides, the lost star and every step of Undo. It doesn't
   keep a block that's only held, or which crack was picked.
