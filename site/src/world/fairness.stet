@@ -25,9 +25,43 @@ const unseen_gap = 24.0
 const long_stretch = 190.0
 const joining_distance = 12.0
 
+// Something that would mislead a player, in some position. Each number is a crack.
+pub type Flaw =
+  | hardly_shows(Int)
+  | looks_straight(Int)
+  | too_close(Int, Int)
+  | trail_looks_whole
+  | trail_breaks_unseen
+
+// The cracks that are to blame.
+pub fn Flaw.cracks(self) -> List<Int> {
+  match self {
+    :hardly_shows(crack) | :looks_straight(crack) => [crack]
+    :too_close(older, younger) => [older, younger]
+    :trail_looks_whole | :trail_breaks_unseen => []
+  }
+}
+
+// Why a mountain fails the checks that a new wild cliff passes. This decides which made cliffs'
+// links open, so it can never come to refuse more.
+pub fn find_flaw(mountain: Mountain) -> Flaw? {
+  claim (result is none)
+    == (is_fair(mountain) and has_plain_breaks(mountain) and has_plain_jogs(mountain))
+
+  if misleading_look(mountain) is some(flaw) { return flaw }
+  if not has_plain_breaks(mountain) { return :trail_looks_whole }
+  :looks_straight(try crack_with_faint_jog(mountain))
+}
+
 // This decides which cliff each wild link opens, so its answers can never change.
-pub fn is_fair(mountain: Mountain) -> Bool {
-  reachable(Cliff(mountain.site.faults)).all(cliff => looks_as_it_is(mountain, cliff))
+pub fn is_fair(mountain: Mountain) -> Bool { misleading_look(mountain) is none }
+
+fn misleading_look(mountain: Mountain) -> Flaw? {
+  for cliff in reachable(Cliff(mountain.site.faults)) {
+    if flaw_at(mountain, cliff) is some(flaw) { return flaw }
+  }
+
+  none
 }
 
 // Several faults that pass between the same two footprints can very nearly cancel out. `is_fair`
@@ -39,7 +73,9 @@ pub fn has_plain_breaks(mountain: Mountain) -> Bool {
 
 // Two later faults can shift a piece out of a crack, and leave the rest of it in one line from edge
 // to edge. `is_fair` takes that piece for a jog, though the line shows none.
-pub fn has_plain_jogs(mountain: Mountain) -> Bool {
+pub fn has_plain_jogs(mountain: Mountain) -> Bool { crack_with_faint_jog(mountain) is none }
+
+fn crack_with_faint_jog(mountain: Mountain) -> Int? {
   for cliff in reachable(Cliff(mountain.site.faults)) {
     dots = mountain.dots(slips_of(cliff), section)
     for crack, fault in cliff.faults {
@@ -47,13 +83,13 @@ pub fn has_plain_jogs(mountain: Mountain) -> Bool {
       for stretch in stretches_of(fault, dots.filter(dot => dot.crack == crack)) {
         if stretch.length() < long_stretch { continue }
         if not dots.any(dot => dot.crack != crack and is_at_an_end(dot.at, stretch)) {
-          return false
+          return crack
         }
       }
     }
   }
 
-  true
+  none
 }
 
 // Joins a crack's dots into stretches that have no plain jog. Each dot goes on from one that's
@@ -102,24 +138,27 @@ pub fn reachable(start: Cliff) -> List<Cliff> {
   found
 }
 
-fn looks_as_it_is(mountain: Mountain, cliff: Cliff) -> Bool {
+fn flaw_at(mountain: Mountain, cliff: Cliff) -> Flaw? {
   slips = slips_of(cliff)
   dots = mountain.face(:right, slips, section.grown_by(-10.0))
   for crack, fault in cliff.faults {
     offsets = offsets_of(dots, crack, cliff, from: crack)
-    if offsets.size < fewest_dots { return false }
+    if offsets.size < fewest_dots { return :hardly_shows(crack) }
     has_jog = offsets[offsets.size - plain_stretch] - offsets[plain_stretch - 1] >= plain_jog
-    if has_jog == cliff.is_unbroken(crack) { return false }
+    if has_jog == cliff.is_unbroken(crack) { return :looks_straight(crack) }
 
     // Pieces of two parallel cracks mustn't line up, and pass for one that's unbroken.
     for other in 0..crack {
       if cliff.faults[other].lean != fault.lean { continue }
-      if not are_apart(offsets, offsets_of(dots, other, cliff, from: crack)) { return false }
+      if not are_apart(offsets, offsets_of(dots, other, cliff, from: crack)) {
+        return :too_close(other, crack)
+      }
     }
   }
 
   breaks = mountain.trail_breaks(slips)
-  breaks.is_empty() == cliff.is_whole() and breaks.all(at => section.has(at))
+  if breaks.is_empty() != cliff.is_whole() { return :trail_looks_whole }
+  if breaks.all(at => section.has(at)) { none } else { :trail_breaks_unseen }
 }
 
 // How far each of a crack's dots is from the line of the fault `from`, in rising order.

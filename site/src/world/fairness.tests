@@ -1,5 +1,6 @@
 import ../rules/fault { Fault, Lean, Point }
 import ./site { Site }
+import ./wild { wild_site }
 
 fn fault_at(x: Int, lean: Lean, throw: Slip) -> Fault {
   Fault { through: Point { x, y: 440 }, lean, throw }
@@ -80,4 +81,23 @@ test "the trail breaks where a crack has slipped" {
   expect mountain.trail_breaks([2.0, -3.0]).map(at => at.x) == [319.0, 725.0]
   expect mountain.trail_breaks([0.0, 1.0]).map(at => at.x) == [725.0]
   expect mountain.trail_breaks([0.0, 0.0]).is_empty()
+}
+
+test "a flaw says what would mislead the player, and which cracks are to blame" {
+  (faults, flaw) = each<(List<Fault>, Flaw?)>(
+    ([fault_at(480, :right, 2), fault_at(520, :left, -3)], none),
+    ([fault_at(980, :steep_right, -3)], :hardly_shows(0)),
+    ([fault_at(200, :upright, 2), fault_at(800, :steep_right, 2)], :looks_straight(0)),
+    ([fault_at(400, :upright, 2), fault_at(420, :upright, 2)], :too_close(0, 1)),
+    ([fault_at(415, :upright, 2), fault_at(455, :upright, 3)], :trail_looks_whole),
+    ([fault_at(40, :shallow_right, 1)], :trail_breaks_unseen),
+  )
+
+  expect find_flaw(mountain_of(faults)) == flaw
+}
+
+test "a cliff that only an old link would open has a flaw" {
+  (count, seed, flaw) = each((5, 954, Flaw.trail_looks_whole), (3, 7, Flaw.looks_straight(0)))
+  mountain = Mountain(wild_site(seed, count))
+  expect is_fair(mountain) and find_flaw(mountain) == flaw
 }
