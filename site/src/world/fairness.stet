@@ -143,7 +143,7 @@ fn flaw_at(mountain: Mountain, cliff: Cliff) -> Flaw? {
   dots = mountain.face(:right, slips, section.grown_by(-10.0))
   for crack, fault in cliff.faults {
     offsets = offsets_of(dots, crack, cliff, from: crack)
-    if offsets.size < fewest_dots { return :hardly_shows(crack) }
+    if offsets.size < fewest_dots { return why_hidden(cliff.faults, crack) }
     has_jog = offsets[offsets.size - plain_stretch] - offsets[plain_stretch - 1] >= plain_jog
     if has_jog == cliff.is_unbroken(crack) { return :looks_straight(crack) }
 
@@ -159,6 +159,18 @@ fn flaw_at(mountain: Mountain, cliff: Cliff) -> Flaw? {
   breaks = mountain.trail_breaks(slips)
   if breaks.is_empty() != cliff.is_whole() { return :trail_looks_whole }
   if breaks.all(at => section.has(at)) { none } else { :trail_breaks_unseen }
+}
+
+// A crack has no dots of its own where a younger one runs right along it.
+fn why_hidden(faults: [Fault], crack: Int) -> Flaw {
+  for younger in crack + 1..faults.size {
+    if faults[younger].lean == faults[crack].lean
+        and faults[younger].through == faults[crack].through {
+      return :too_close(crack, younger)
+    }
+  }
+
+  :hardly_shows(crack)
 }
 
 // How far each of a crack's dots is from the line of the fault `from`, in rising order.

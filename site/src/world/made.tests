@@ -1,0 +1,65 @@
+import ./charted { charted }
+import ./plan { Steps }
+import ./site { Site }
+
+pub fn quake(x: Int, lean: Lean, steps: Steps) -> Quake { Quake { x, lean, steps } }
+
+pub fn plan_at(chapter: Int, quakes: [Quake], name: Str = "") -> Plan {
+  Plan { terrain: Terrain.of(charted[chapter - 1]), quakes, name }
+}
+
+pub fn made_at(chapter: Int, quakes: [Quake], name: Str = "") -> Made {
+  Made.of(plan_at(chapter, quakes, name: name)) else panic("the workshop refused it")
+}
+
+// These are fair at Crossbones Cove, and the first two are that cliff's own.
+pub const three_quakes: List<Quake> = [
+  quake(400, :steep_right, 3), quake(500, :left, -3), quake(600, :upright, 2),
+]
+
+// These are fair at Thunder Gap.
+pub const seven_quakes: List<Quake> = [
+  quake(600, :steep_left, 2),
+  quake(750, :shallow_right, 4),
+  quake(500, :right, -1),
+  quake(400, :left, -2),
+  quake(200, :shallow_left, -3),
+  quake(350, :upright, 3),
+  quake(300, :steep_right, 3),
+]
+
+test "two earthquakes make the second cliff again, and two undos make it whole" {
+  var made = made_at(2, three_quakes[..2])
+  expect Site { ..made.plan.site(), name: charted[1].name, note: charted[1].note } == charted[1]
+  for _ in 0..2 { made.undo() }
+  expect made == made_at(2, [])
+}
+
+test "an unfair earthquake is refused and changes nothing, and a fair one can follow it" {
+  var made = made_at(2, three_quakes[..2])
+  expect made.add(quake(700, :upright, 2)) is some(:unfair(_))
+  expect made == made_at(2, three_quakes[..2])
+  expect made.add(quake(600, :upright, 2)) is none and made.plan.quakes == three_quakes
+}
+
+test "an earthquake can't cut an older crack out of sight" {
+  made = made_at(1, [quake(200, :upright, 2)])
+  expect made.refusal(quake(800, :steep_right, 2)) == :unfair(:looks_straight(0))
+  expect made.refusal(quake(300, :right, 2)) is none
+}
+
+test "two in a row can lean the same way if they're far enough apart, but not three" {
+  var made = made_at(1, [quake(300, :upright, 2)])
+  expect made.add(quake(each(300, 310), :upright, 2)) == :unfair(:too_close(0, 1))
+  expect made.add(quake(500, :upright, 2)) is none
+  expect made.add(quake(700, :upright, 2)) == :third_in_a_row
+}
+
+test "there can be seven earthquakes, and no eighth" {
+  expect made_at(1, seven_quakes).refusal(quake(500, each(Lean.all), 2)) == :full
+}
+
+test "a cliff with no name, or one that's all spaces, is Nameless Crag" {
+  (name, shown) = each(("", "Nameless Crag"), (" \u{3000}", "Nameless Crag"), (" a  b", " a  b"))
+  expect made_at(1, [], name: name).plan.site().name == shown
+}
