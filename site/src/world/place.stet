@@ -1,29 +1,41 @@
 // Which cliff is being played, and how that's written in the page's address.
 import ./charted { charted }
+import ./link { read_plan, write_plan }
+import ./made { Made }
 import ./site { Site }
 import ./wild { FaultCount, WildSeed, wild_site }
 
 // The charted cliffs are numbered from 1.
 pub type Chapter = Int where 1 <= it <= charted.size
 
-pub type Place = charted(Chapter) | wild(FaultCount, WildSeed)
+// A made cliff can only be played once it has an earthquake.
+pub type Broken = Made where not it.is_whole()
+
+pub type Place = charted(Chapter) | wild(FaultCount, WildSeed) | made(Broken)
 
 pub fn Place.site(self) -> Site {
   match self {
     :charted(number) => charted[number - 1]
     :wild(count, seed) => wild_site(seed, count)
+    :made(cliff) => cliff.plan.site()
   }
 }
 
-// Such as "3" for a charted cliff, or "5-4242" for a wild one with five faults.
+// Such as "3" for a charted cliff, or "5-4242" for a wild one with five faults. A made cliff's
+// code holds all of it.
 pub fn Place.code(self) -> Text {
   match self {
     :charted(number) => "{number}"
     :wild(count, seed) => "{count}-{seed}"
+    :made(cliff) => write_plan(cliff.plan)
   }
 }
 
 pub fn Place.parse(code: Str) -> Place? {
+  if code.starts_with("m") {
+    return :made(try Broken.of(try Made.of(try read_plan(code))))
+  }
+
   (first, second) = code.cut('-')
   number = try first.to_int()
   seed = second else return :charted(try Chapter.of(number))
