@@ -12,11 +12,17 @@ import ./world/site { Site }
 import ./world/vector { Vector }
 import ./world/wild { FaultCount, WildSeed, deal_site }
 
+// What the address named when the page opened. Reading a made cliff's link takes a while.
+var linked = Place.parse(router.query("cliff") else "")
+
 pub var place = first_place()
 pub var mountain = Mountain(@place.site())
 pub var play = opening_play(@place, @mountain.site)
 pub var motion = Motion { slips: @play.shown_slips() }
 pub var hovered: Int? = none
+
+// Whether this cliff was opened in place of one whose link didn't work.
+pub var is_stand_in = @linked is none and router.query("cliff") is not none
 
 // A drag moves the picture, so it's measured against where the picture was when it began.
 var drift_at_press = Vector {}
@@ -82,6 +88,7 @@ fn begin(take opening: Play) {
   @play = opening
   @motion = Motion { slips: @play.shown_slips() }
   @hovered = none
+  @is_stand_in = false
 }
 
 fn opening_play(destination: Place, site: Site) -> Play {
@@ -90,15 +97,14 @@ fn opening_play(destination: Place, site: Site) -> Play {
 
 // A link can name a cliff. Otherwise the player goes on from where they'd got to.
 fn first_place() -> Place {
-  linked_place() else unfinished.find_place() else :charted(progress.first_unmended() else 1)
+  @linked else unfinished.find_place() else :charted(progress.first_unmended() else 1)
 }
 
-fn linked_place() -> Place? { Place.parse(try router.query("cliff")) }
 fn show_address() { router.replace("?cliff={@place.code()}") }
 
 // A cliff that comes back unasked has to stay through a reload, even once it's no longer kept.
 task name_resumed_cliff {
-  if linked_place() is none and @play.news == :resumed { show_address() }
+  if @linked is none and @play.news == :resumed { show_address() }
 }
 
 fn arrive(destination: Place, take site: Site) {

@@ -1,7 +1,9 @@
 // Steps that the page tests share.
 import test_tabs { BoundingBox, BrowserTab, TestColor, css, open_tab, wait }
 import ./play/tags { lettering }
+import ./world/link { write_plan }
 import ./world/mountain { Mountain }
+import ./world/plan { Plan }
 import ./world/site { Site }
 
 pub fn open_game(address: Str = "/") -> BrowserTab {
@@ -16,6 +18,8 @@ pub fn open_game_in(width: Int, height: Int, address: Str = "/") -> BrowserTab {
   tab.resize(width, height)
   tab
 }
+
+pub fn link_to(plan: Plan) -> Text { "/?cliff={write_plan(plan)}" }
 
 // The pixel of the canvas for a point of the section, which is 1000 by 680. That fits the canvas's
 // height and is centered, unless the canvas is narrow.

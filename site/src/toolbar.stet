@@ -85,6 +85,10 @@ view SlideButtons() {
 fn describe_play() -> Text {
   if game.play.grip is some(grip) and grip.steps() != 0 { return describe(grip) }
   match game.play.news {
+    :arrived if game.is_stand_in =>
+      "That link didn't work, so here's another cliff. Ask for the whole link again."
+    :resumed if game.is_stand_in =>
+      "That link didn't work, so you're carrying on where you left off."
     :arrived => game.mountain.site.note
     :resumed => "You're carrying on where you left off."
     :picked(crack) if game.play.is_mended(crack) =>

@@ -77,7 +77,13 @@ test "the cliff comes back by its card, its link, a bad link or no link" {
   tab = begin_third_cliff()
   choose(tab, "Crossbones Cove")
   if link is some(address) { tab.visit(address) } else { choose(tab, "Three Widows") }
-  expect remark(tab) == carrying_on and tab.address() == "/?cliff=3"
+  said = if link == "/?cliff=12-x" {
+    "That link didn't work, so you're carrying on where you left off."
+  } else {
+    carrying_on
+  }
+
+  expect remark(tab) == said and tab.address() == "/?cliff=3"
   slide(tab, "a", 2)
   slide(tab, "b", 3)
   expect stars(tab) == "3 of 3 stars"
