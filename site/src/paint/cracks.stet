@@ -2,7 +2,7 @@
 import browser
 import ../rules/fault { Fault, Side }
 import ../world/mountain { Mountain }
-import ../world/shards { stride }
+import ../world/shards { slide_between, stride }
 import ../world/vector { Vector }
 import ./drawing { Pen, draw_at, fill, fill_disc, stroke, trace_line }
 
@@ -51,7 +51,8 @@ pub fn paint_tag(pen: Pen, tag: Tag, zoom: F64) {
 // A two-headed arrow on each block says which way it can go, and not which way it should.
 pub fn paint_arrows(pen: Pen, fault: Fault, zoom: F64) {
   along = stride(fault.lean) / stride(fault.lean).length()
-  middle = Vector { x: F64(fault.through.x), y: F64(fault.through.y) } - along * 70.0
+  through = Vector { x: F64(fault.through.x), y: F64(fault.through.y) }
+  middle = slide_between(through - along * 70.0, fault.lean, 60.0, 940.0)
   for side in Side.all {
     draw_at(pen, middle + along.quarter_turn() * (F64(side.sign()) * 30.0 * zoom), () => {
       pen.rotate(along.y.atan2(along.x))

@@ -14,7 +14,14 @@ pub fn tag_spots(mountain: Mountain, cliff: Cliff) -> List<Vector?> {
   dots = mountain.dots(slips_of(cliff), section.grown_by(elbow_room))
   List.filled_by(cliff.faults.size, crack => {
     var best: Vector? = none, best_score = -1.0
-    for dot in places.filter(dot => dot.crack == crack) {
+    var choices = places.filter(dot => dot.crack == crack)
+
+    // A made crack can run so near the edge that its tag has to go there too.
+    if choices.is_empty() {
+      choices = mountain.face(:right, slips_of(cliff), section).filter(dot => dot.crack == crack)
+    }
+
+    for dot in choices {
       score = room_round(dot, dots) + dot.at.y / 100.0
       if score > best_score { (best, best_score) = (dot.at, score) }
     }

@@ -1,5 +1,6 @@
 import ../world/charted { charted }
 import ../world/fairness { reachable }
+import ../world/made { made_at, quake }
 import ../world/model { faces_of, is_in_view, place_of }
 import ../world/site { Site }
 import ../world/wild { wild_site }
@@ -99,4 +100,11 @@ fn expect_clear_tags(site: Site) {
 
     expect cliff.slide(latest, -cliff.slips[latest])
   }
+}
+
+test "a made crack at the very edge of the section has a tag, and its letter is in order" {
+  (x, letters) = each((15, [1, 0]), (985, [0, 1]))
+  mountain = Mountain(made_at(1, [quake(500, :upright, 2), quake(x, :upright, 2)]).plan.site())
+  expect tag_spots(mountain, Cliff(mountain.site.faults)).map(spot => spot?.x) == [500.0, F64(x)]
+  expect lettering(mountain) == letters
 }

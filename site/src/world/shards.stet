@@ -15,6 +15,13 @@ pub data Shard { edges: List<Edge>, sides: List<Side> }
 // How far the block on a crack's right moves in one step.
 pub fn stride(lean: Lean) -> Vector { Vector { x: F64(lean.run), y: F64(lean.drop) } }
 
+// Moves a point along a line of this lean until its x is between two limits, if that can be done.
+pub fn slide_between(point: Vector, lean: Lean, left: F64, right: F64) -> Vector {
+  if lean.run == 0 { return point }
+  x = point.x.clamp(left, right)
+  Vector { x, y: point.y + (x - point.x) * F64(lean.drop) / F64(lean.run) }
+}
+
 // How far a point is to the right of a fault's line.
 pub fn distance_from(fault: Fault, point: Vector) -> F64 {
   through = Vector { x: F64(fault.through.x), y: F64(fault.through.y) }

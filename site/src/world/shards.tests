@@ -75,3 +75,8 @@ test "a fault that goes through a corner, or along another fault, leaves no sliv
   star = Lean.all.map(lean => Quake { x: 333, y: 444, lean, throw: 0 })
   expect shatter(faults_of(star)).size == 14
 }
+
+expect slide_between(Vector { x: -24.0, y: 430.0 }, :shallow_left, 0.0, 1000.0)
+  == Vector { y: 420.0 }
+
+expect slide_between(Vector { x: 24.0 }, each(Lean.all), 0.0, 1000.0) == Vector { x: 24.0 }
