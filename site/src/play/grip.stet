@@ -26,9 +26,9 @@ pub data Hand {
   has_moved: Bool = false,
 }
 
-// `slip` is where the block has been pulled to. A grip that's worked by keys or buttons has no
-// hand.
-pub data Grip { crack: Int, lean: Lean, from: Slip, slip: F64, hand: Hand? }
+// `slip` is where the block has been pulled to, and `reach` is how far from home it can go. A grip
+// that's worked by keys or buttons has no hand.
+pub data Grip { crack: Int, lean: Lean, from: Slip, slip: F64, hand: Hand?, reach: Slip = max_slip }
 
 // The whole steps that letting go would slide.
 pub fn Grip.steps(self) -> Int { @slip.round().to_int_clamped(-max_slip, max_slip) - @from }
@@ -41,13 +41,13 @@ pub fn Grip.pull_to(edit self, contact: Contact) {
     hand.has_moved = hand.has_moved or contact.at.distance_to(hand.start.at) > tap_radius
     half_step = stride(@lean) * F64(hand.side.sign())
     steps = (contact.at - hand.start.at).dot(half_step) / half_step.dot(half_step) / 2.0
-    @slip = within_reach(F64(@from) + steps)
+    @slip = @within_reach(F64(@from) + steps)
   }
 }
 
-pub fn Grip.nudge(edit self, steps: Int) { @slip = within_reach(@slip + F64(steps)) }
+pub fn Grip.nudge(edit self, steps: Int) { @slip = @within_reach(@slip + F64(steps)) }
 
-fn within_reach(slip: F64) -> F64 { slip.clamp(F64(-max_slip), F64(max_slip)) }
+fn Grip.within_reach(self, slip: F64) -> F64 { slip.clamp(F64(-@reach), F64(@reach)) }
 
 // Where to draw the block. It clings to each whole step, and then jumps to the next.
 pub fn Grip.shown_slip(self) -> F64 {
