@@ -2,17 +2,23 @@
 import ../rules/fault { Fault }
 import ../world/made { Made, Refusal }
 import ../world/plan { Name, Quake, Steps, max_steps }
-import ./grip { Grip, Hand }
+import ./grip { Contact, Grip, Hand }
 import ./line { Line, middle_line }
 
 // The last thing that happened, for the page to remark on. Each number is a crack.
 pub type News = opened | adjusted | quaked(Int) | refused(Refusal) | undone | none_found
+
+// A pointer that's drawing a line, or is moving or turning the one that it went down on. Like a
+// hand on a block, it does nothing until it has gone too far for a tap.
+pub type Purpose = draw | move(Line) | turn(Line)
+pub data Stroke { pointer: Int, start: Contact, purpose: Purpose, is_pulling: Bool = false }
 
 // A grip is on a block beside the line, since only the new crack can slide.
 pub type Bench {
   pub readonly draft: Made,
   pub readonly line: Line? = none,
   pub readonly grip: Grip? = none,
+  pub readonly stroke: Stroke? = none,
   pub readonly news: News = :opened,
 }
 
@@ -40,7 +46,10 @@ pub fn Bench.held_quake(self) -> Quake? {
   Quake { x: line.x, lean: line.lean, steps: try Steps.of((try @grip).steps()) }
 }
 
-pub fn Bench.hand(self) -> Hand? { (try @grip).hand }
+// The pointer that's down, on a block or on the line.
+pub fn Bench.pointer(self) -> Int? {
+  if @stroke is some(stroke) { stroke.pointer } else { (try (try @grip).hand).pointer }
+}
 
 // Returns false, and says why, if the cliff has no room for another earthquake.
 pub fn Bench.has_room(edit self) -> Bool {
@@ -58,7 +67,7 @@ fn Bench.lay(edit self, line: Line) {
 
 // Moves the line to the right, and turns it clockwise. If there's none, this only lays one.
 pub fn Bench.adjust(edit self, units: Int, turns: Int) {
-  if @hand() is not none { return }
+  if @pointer() is not none { return }
   @lay(@line.map(line => line.moved(units).turned(turns)) else middle_line)
 }
 
@@ -69,16 +78,49 @@ fn Bench.take_hold(edit self, line: Line, hand: Hand?) {
 
 // Moves the block on the right of the line down by some steps, and keeps hold of it.
 pub fn Bench.nudge(edit self, steps: Int) {
-  if @hand() is not none { return }
+  if @pointer() is not none { return }
   line = @line else return @lay(middle_line)
   if @grip is none { @take_hold(line, none) }
   if edit @grip is some(grip) { grip.nudge(steps) }
 }
 
+// A block that's been nudged goes back, since a tap mustn't make an earthquake.
+pub fn Bench.press(edit self, pointer: Int, start: Contact, reach: F64) {
+  if @pointer() is not none or not @has_room() { return }
+  @put_back()
+  line = @line else {
+    @stroke = Stroke { pointer, start, purpose: :draw }
+    return
+  }
+
+  match line.part_at(start.at, reach) {
+    :knob => @stroke = Stroke { pointer, start, purpose: :turn(line) }
+    :line => @stroke = Stroke { pointer, start, purpose: :move(line) }
+    :block(side) => @take_hold(line, Hand { pointer, start, side, under: none })
+  }
+}
+
+pub fn Bench.drag(edit self, pointer: Int, contact: Contact) {
+  if @pointer() != pointer { return }
+  if edit @grip is some(grip) { grip.pull_to(contact) }
+  stroke = copy @stroke else return
+  if not stroke.is_pulling and not contact.has_left(stroke.start) { return }
+  @stroke = Stroke { ..stroke, is_pulling: true }
+  @lay(match stroke.purpose {
+    :draw => Line.along(stroke.start.at, contact.at)
+    :move(line) => line.dragged(stroke.start.at, contact.at)
+    :turn(line) => line.turned_toward(contact.at)
+  })
+}
+
+pub fn Bench.release(edit self, pointer: Int) {
+  if @pointer() == pointer { @let_go() }
+}
+
 // If the earthquake is refused, the rock goes back and the line stays.
 pub fn Bench.let_go(edit self) {
   held = @held_quake()
-  @grip = none
+  (@grip, @stroke) = (none, none)
   if held is some(quake) and @add(quake) is some(refusal) { @news = :refused(refusal) }
 }
 
@@ -93,7 +135,15 @@ pub fn Bench.add(edit self, quake: Quake) -> Refusal? {
 
 pub fn Bench.give_up(edit self) { @news = :none_found }
 
-pub fn Bench.put_back(edit self) { @grip = none }
+// The block or the line that's held goes back to where it was.
+pub fn Bench.put_back(edit self) {
+  @grip = none
+  stroke = @stroke.take() else return
+  @line = match stroke.purpose {
+    :draw => none
+    :move(line) | :turn(line) => line
+  }
+}
 
 pub fn Bench.rub_out(edit self) {
   @put_back()
@@ -103,7 +153,11 @@ pub fn Bench.rub_out(edit self) {
 
 // Escape takes back whatever was begun last.
 pub fn Bench.escape(edit self) {
-  if @grip is not none { @put_back() } else if @line is not none { @rub_out() }
+  if @grip is not none or @stroke is not none {
+    @put_back()
+  } else if @line is not none {
+    @rub_out()
+  }
 }
 
 pub fn Bench.can_undo(self) -> Bool { @held_quake() is not none or not @draft.is_whole() }

@@ -15,6 +15,10 @@ const tap_radius = 13.0
 // Where a pointer is, both in the section's units and in the window's CSS pixels.
 pub data Contact { at: Vector, pixel: Vector }
 
+pub fn Contact.has_left(self, start: Contact) -> Bool {
+  @pixel.distance_to(start.pixel) > tap_pixels
+}
+
 // The pointer that's pulling, where it went down, and the block and any crack that it landed on.
 // It `is_pulling` once it has been past `tap_pixels`, and `has_moved` once past `tap_radius` too.
 pub data Hand {
@@ -36,7 +40,7 @@ pub fn Grip.steps(self) -> Int { @slip.round().to_int_clamped(-max_slip, max_sli
 // Only the part of the pointer's movement that's along the crack counts.
 pub fn Grip.pull_to(edit self, contact: Contact) {
   if edit @hand is some(hand) {
-    hand.is_pulling = hand.is_pulling or contact.pixel.distance_to(hand.start.pixel) > tap_pixels
+    hand.is_pulling = hand.is_pulling or contact.has_left(hand.start)
     if not hand.is_pulling { return }
     hand.has_moved = hand.has_moved or contact.at.distance_to(hand.start.at) > tap_radius
     half_step = stride(@lean) * F64(hand.side.sign())

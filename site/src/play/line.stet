@@ -1,8 +1,8 @@
 // The line that a maker lays across the rock, for the next earthquake to follow.
-import ../rules/fault { Fault, Lean, Point }
+import ../rules/fault { Fault, Lean, Point, Side }
 import ../world/land { section }
 import ../world/plan { Crossing, crossing_height }
-import ../world/shards { slide_between, stride }
+import ../world/shards { distance_from, slide_between, stride }
 import ../world/vector { Vector }
 
 pub data Line { x: Crossing, lean: Lean }
@@ -55,6 +55,12 @@ pub fn Line.moved(self, units: Int) -> Line {
   if section.has(moved.pivot()) { moved } else { self }
 }
 
+// It keeps its distance from a pointer that took hold of it at `from`.
+pub fn Line.dragged(self, from: Vector, to: Vector) -> Line {
+  gap = heading(@lean).quarter_turn() * distance_from(@fault(), from)
+  Line.through(to - gap, @lean)
+}
+
 // Each turn is clockwise to the next lean, and the last one leads round to the first.
 pub fn Line.turned(self, turns: Int) -> Line {
   Line.through(@pivot(), Lean.all[(Int(@lean) + turns).floor_mod(Lean.all.size)])
@@ -62,4 +68,14 @@ pub fn Line.turned(self, turns: Int) -> Line {
 
 pub fn Line.turned_toward(self, point: Vector) -> Line {
   Line.through(@pivot(), nearest_lean(point - @pivot()))
+}
+
+pub type Part = knob | line | block(Side)
+
+// What a pointer would take hold of, if it can reach this far.
+pub fn Line.part_at(self, point: Vector, reach: F64) -> Part {
+  if @knobs().any(knob => knob.distance_to(point) <= reach) { return :knob }
+  distance = distance_from(@fault(), point)
+  if distance.abs() <= reach { return :line }
+  :block(if distance > 0.0 { :right } else { :left })
 }
