@@ -46,6 +46,8 @@
 .game > canvas:focus-visible { outline: 2px solid rgb(255 209 102 / 0.4); outline-offset: -2px }
 canvas.loose { cursor: grab }
 canvas.pointing:not(.loose) { cursor: pointer }
+canvas.drawing { cursor: crosshair }
+canvas.moving { cursor: move }
 canvas.held { cursor: grabbing }
 
 /* The bar's height is fixed, so that the cliff never jumps when the words in it change. */
@@ -135,4 +137,30 @@ dialog.atlas { width: min(46rem, 100vw - 1.5rem); max-width: none }
 /* In a window that's short and not very wide, the letters on the cliff have to do. */
 @media (max-width: 800px) and (max-height: 520px) {
   .tools .cracks { display: none }
+}
+
+/* The workshop has two rows of tools: one for the next earthquake, and one for the whole draft. */
+.workbar .tools { flex-flow: column nowrap; align-items: end; gap: 0.4rem }
+.workbar .tools > div { display: flex; align-items: center; gap: 1.1rem }
+
+@media (max-width: 1080px) and (min-height: 521px), (max-width: 560px) {
+  .workbar { height: 12.5rem }
+  .workbar .tools { align-items: center }
+}
+
+@media (max-width: 640px), (max-height: 520px) {
+  .workbar .tools > div { gap: 0.5rem }
+  .workbar .tools [role=group] { gap: 0.2rem }
+  .workbar .tools button { padding-inline: 0.45rem }
+  .workbar .tools .icon { width: 2.1rem; min-width: 0; padding: 0 }
+}
+
+@media (max-height: 520px) {
+  .workbar { height: 4.75rem }
+  .workbar .tools { gap: 0.25rem }
+  .workbar .tools button { height: 1.9rem; min-height: 0; padding-block: 0 }
+}
+
+@media (max-width: 560px) and (max-height: 520px) {
+  .workbar { height: 8.25rem }
 }

@@ -9,6 +9,8 @@ import ./keys
 import ./sound
 import ./stage { Stage }
 import ./toolbar { Toolbar }
+import ./workbar { Workbar }
+import ./workshop
 
 type Sheet = atlas | help
 
@@ -26,13 +28,24 @@ view Page() {
   >
     <header>
       <hgroup>
-        <h1>"Mend the Broken Mountain"</h1>
-        <h2>{game.mountain.site.name}</h2>
+        if game.is_in_workshop {
+          <h1>"Break your own"</h1>
+          <h2>{workshop.bench.draft.plan.site().name}</h2>
+        } else {
+          <h1>"Mend the Broken Mountain"</h1>
+          <h2>{game.mountain.site.name}</h2>
+        }
       </hgroup>
       <Menu/>
     </header>
     <Stage/>
-    if game.play.is_solved() { <Epilogue/> } else { <Toolbar/> }
+    if game.is_in_workshop {
+      <Workbar/>
+    } else if game.play.is_solved() {
+      <Epilogue/>
+    } else {
+      <Toolbar/>
+    }
     if @open_sheet == :atlas { <Atlas on.close={@open_sheet = none}/> }
     if @open_sheet == :help { <Help on.close={@open_sheet = none}/> }
     <tooltips.Tooltips/>

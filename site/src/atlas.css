@@ -36,3 +36,4 @@ li button :global(.stars) { padding-right: 0.6rem; font-size: 0.8rem }
 small { padding: 0.1rem 0.6rem 0.35rem; color: var(--faded) }
 
 section { display: grid; gap: 0.5rem }
+section + section { margin-top: 1rem }

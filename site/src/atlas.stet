@@ -9,6 +9,7 @@ import ./paint/picture { Picture }
 import ./paint/plates { Plates }
 import ./progress
 import ./stars { StarRow }
+import ./workshop
 import ./world/charted { charted }
 import ./world/mountain { Mountain }
 import ./world/place { Chapter }
@@ -56,6 +57,32 @@ pub view Atlas(on.close) {
         }
       </div>
     </section>
+    <section>
+      <hgroup>
+        <h3>"The workshop"</h3><p>"Break a mountain yourself, and send it to a friend."</p>
+      </hgroup>
+      <div class="row">
+        <button
+          on.click={
+            workshop.enter()
+            on.close()
+          }
+        >
+          <Icon name={icons.pickaxe}/>"Break your own"
+        </button>
+        if game.is_in_workshop {
+          <button
+            class="ghost"
+            on.click={
+              game.go_to(game.place)
+              on.close()
+            }
+          >
+            "Back to the last cliff"
+          </button>
+        }
+      </div>
+    </section>
   </dialog.Dialog>
 }
 
@@ -66,7 +93,7 @@ view Card(chapter: Chapter, on.choose) {
   <button
     class="plain"
     aria-label="{@site.name}, {@stars} of 3 stars"
-    aria-current={if game.place == :charted(chapter) { "true" }}
+    aria-current={if game.place == :charted(chapter) and not game.is_in_workshop { "true" }}
     on.click={on.choose()}
   >
     <canvas

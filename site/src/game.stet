@@ -24,6 +24,9 @@ pub var hovered: Int? = none
 // Whether this cliff was opened in place of one whose link didn't work.
 pub var is_stand_in = @linked is none and router.query("cliff") is not none
 
+// While the workshop is open, `place` is the cliff that was last open, and its play waits.
+pub var is_in_workshop = router.query("workshop") is not none and not @is_stand_in
+
 // A drag moves the picture, so it's measured against where the picture was when it began.
 var drift_at_press = Vector {}
 
@@ -36,7 +39,7 @@ pub fn letter_of(crack: Int) -> Text {
   "{Char('A' + u8(position))}"
 }
 
-pub fn advance(seconds: F64) { @motion.advance(@play, seconds) }
+pub fn advance(seconds: F64) { @motion.advance(@play.shown_slips(), @play.grip, seconds) }
 
 // A pointer's place in the section and in the window, and how near to a crack it has to be to touch
 // it.
@@ -100,7 +103,14 @@ fn first_place() -> Place {
   @linked else unfinished.find_place() else :charted(progress.first_unmended() else 1)
 }
 
-fn show_address() { router.replace("?cliff={@place.code()}") }
+fn show_address() {
+  code = @place.code()
+  if @is_in_workshop {
+    router.replace("?cliff={code}&workshop")
+  } else {
+    router.replace("?cliff={code}")
+  }
+}
 
 // A cliff that comes back unasked has to stay through a reload, even once it's no longer kept.
 task name_resumed_cliff {
@@ -114,13 +124,27 @@ fn arrive(destination: Place, take site: Site) {
   @place = destination
   @mountain = Mountain(site)
   begin(opening_play(destination, @mountain.site))
+  leave_workshop()
+}
+
+pub fn enter_workshop() {
+  if @play.hand() is not none { put_back() }
+  @is_in_workshop = true
+  show_address()
+}
+
+fn leave_workshop() {
+  @is_in_workshop = false
   show_address()
 }
 
 // Choosing the cliff that's being played is a way back to it, and keeps its slides.
 pub fn go_to(destination: Place) {
-  if destination == @place and not @play.is_solved() { return }
-  arrive(destination, destination.site())
+  if destination != @place or @play.is_solved() {
+    arrive(destination, destination.site())
+  } else if @is_in_workshop {
+    leave_workshop()
+  }
 }
 
 pub fn go_wild(count: FaultCount) {

@@ -1,9 +1,10 @@
 // Steps that the page tests share.
 import test_tabs { BoundingBox, BrowserTab, TestColor, css, open_tab, wait }
 import ./play/tags { lettering }
+import ./rules/fault { Lean }
 import ./world/link { write_plan }
 import ./world/mountain { Mountain }
-import ./world/plan { Plan }
+import ./world/plan { Plan, Quake }
 import ./world/site { Site }
 
 pub fn open_game(address: Str = "/") -> BrowserTab {
@@ -105,4 +106,42 @@ pub fn keys_of(site: Site) -> List<Text> {
 pub fn mend(tab: BrowserTab, site: Site) {
   keys = keys_of(site)
   for crack, fault in reverse site.faults { slide(tab, keys[crack], -fault.throw) }
+}
+
+pub fn enter_workshop(tab: BrowserTab) {
+  tab.click("Cliffs")
+  tab.click(css("dialog button", text: "Break your own"))
+}
+
+pub fn open_workshop(chapter: Int) -> BrowserTab {
+  tab = open_game("/?cliff={chapter}")
+  enter_workshop(tab)
+  tab
+}
+
+// Lays an earthquake's line by the keyboard, where there's none, and holds its block.
+pub fn hold(tab: BrowserTab, quake: Quake) {
+  tab.press("left")
+  press_times(tab, (quake.x - 500) / 10, "left", "right")
+  press_times(tab, Int(quake.lean) - Int(Lean.upright), "q", "e")
+  press_times(tab, quake.steps, "up", "down")
+}
+
+fn press_times(tab: BrowserTab, times: Int, back: Str, forth: Str) {
+  for _ in 0..times.abs() {
+    tab.press(if times < 0 { back } else { forth })
+  }
+}
+
+pub fn shake(tab: BrowserTab, quakes: [Quake]) {
+  for quake in quakes {
+    hold(tab, quake)
+    tab.press("enter")
+  }
+}
+
+// The colors down three lines of the section, once the rock has settled.
+pub fn rock(tab: BrowserTab) -> List<TestColor> {
+  wait(3s)
+  [150.0, 440.0, 850.0].flat_map(x => column(tab, x, 330.0))
 }

@@ -28,6 +28,8 @@ pub fn play_or_pause() {
   @is_playing = not @is_playing
 }
 
+pub fn pause() { @is_playing = false }
+
 pub fn wind_to(percent: F64) {
   @seconds = @length * (percent / 100.0)
   @is_playing = false

@@ -7,25 +7,52 @@ import ./paint/picture { Picture }
 import ./paint/plates { Plates }
 import ./replay
 import ./scene
+import ./rules/fault { Fault }
+import ./workshop
+import ./world/plan { Terrain }
 import ./world/vector { Vector }
 
 pub view Stage() {
+  if game.is_in_workshop { <WorkshopCanvas/> } else { <GameCanvas/> }
+}
+
+view Canvas(...canvas) {
   <canvas
     id="cliff"
     role="application"
     tabindex="0"
     aria-label="The cliff"
+    on.mount={await keep_painted(element)}
+    ...
+  ></canvas>
+}
+
+view GameCanvas() {
+  <Canvas
     class.pointing={game.hovered is not none}
     class.loose={game.play.loose_crack() is not none}
     class.held={game.play.hand() is not none}
-    on.mount={await keep_painted(element)}
     on.pointerdown={if event.button == 0 { game.press(touch_of(event)) }}
     on.pointermove={game.move(touch_of(event))}
     on.pointerup={game.release(event.id)}
     on.pointercancel={if game.play.hand()?.pointer == event.id { game.put_back() }}
     on.keydown.enter={game.let_go()}
     on.pointerleave={game.leave()}
-  ></canvas>
+  />
+}
+
+view WorkshopCanvas() {
+  <Canvas
+    class.drawing={workshop.bench.line is none and not workshop.bench.draft.is_full()}
+    class.moving={workshop.is_over_line}
+    class.loose={workshop.bench.line is not none}
+    class.held={workshop.bench.grip?.hand is not none}
+    on.pointerdown={if event.button == 0 { workshop.press(touch_of(event)) }}
+    on.pointermove={workshop.move(touch_of(event))}
+    on.pointerup={workshop.release(event.id)}
+    on.pointercancel={if workshop.bench.pointer() == event.id { workshop.put_back() }}
+    on.keydown.enter={workshop.let_go()}
+  />
 }
 
 // A button that's let go in another window may never be reported.
@@ -33,6 +60,7 @@ task drop_block_on_blur {
   loop {
     await Window.wait_for(["blur"])
     if game.play.hand() is not none { game.put_back() }
+    if workshop.bench.pointer() is not none { workshop.put_back() }
   }
 }
 
@@ -59,23 +87,23 @@ fn keep_painted(canvas: HTMLCanvasElement) {
   pen = canvas.get_context("2d") else return
   var last_frame = await Window.next_frame()
   loop {
-    (camera, mountain) = (measure(canvas), copy game.mountain)
+    (camera, terrain) = (measure(canvas), Terrain.of(scene.mountain.site))
     canvas.width = (camera.width * camera.density).round()
     canvas.height = (camera.height * camera.density).round()
-    plates = Plates(mountain, camera)
+    plates = Plates(scene.mountain, camera)
 
-    // The plates last until the window or the site changes. A still picture isn't painted twice.
-    var painted: Picture? = none
-    while measure(canvas) == camera and game.mountain.site == mountain.site {
-      if painted != scene.picture {
-        scene.picture.paint(pen, camera, mountain, plates)
-        painted = scene.picture
+    // The plates last until the window or the land changes. A still picture isn't painted twice.
+    var painted: Picture? = none, faults = List<Fault>()
+    while measure(canvas) == camera and Terrain.of(scene.mountain.site) == terrain {
+      if painted != scene.picture or faults != scene.mountain.site.faults {
+        scene.picture.paint(pen, camera, scene.mountain, plates)
+        (painted, faults) = (scene.picture, scene.mountain.site.faults)
       }
 
       // A hidden tab gets no frames, so a long gap counts as a short one.
       now = await Window.next_frame()
       seconds = min(now - last_frame, 250.0) / 1000.0
-      game.advance(seconds)
+      if game.is_in_workshop { workshop.advance(seconds) } else { game.advance(seconds) }
       replay.advance(seconds)
       effects.advance(seconds)
       last_frame = now

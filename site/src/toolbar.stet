@@ -83,7 +83,10 @@ view SlideButtons() {
 }
 
 fn describe_play() -> Text {
-  if game.play.grip is some(grip) and grip.steps() != 0 { return describe(grip) }
+  if game.play.grip is some(grip) and grip.steps() != 0 {
+    return "{describe_pull(grip)} Let go to leave it there."
+  }
+
   match game.play.news {
     :arrived if game.is_stand_in =>
       "That link didn't work, so here's another cliff. Ask for the whole link again."
@@ -107,9 +110,9 @@ fn describe_play() -> Text {
 
 fn name(crack: Int) -> Text { "Crack {game.letter_of(crack)}" }
 
-fn describe(grip: Grip) -> Text {
+pub fn describe_pull(grip: Grip) -> Text {
   is_left = grip.hand?.side == :left
   way = if (grip.steps() > 0) != is_left { "down" } else { "up" }
   steps = grip.steps().abs().with_noun("step", "steps")
-  "The {if is_left { "left" } else { "right" }} block is {steps} {way}. Let go to leave it there."
+  "The {if is_left { "left" } else { "right" }} block is {steps} {way}."
 }

@@ -7,7 +7,7 @@ import ../world/vector { Vector }
 import ./drawing { Pen, draw_at, fill, fill_disc, stroke, trace_line }
 
 pub const gold = "#ffd166"
-const ink = "#1c1016"
+pub const ink = "#1c1016"
 
 // A crack is a `core` of one color, inside a wider `halo` of another.
 pub table Look | core: Str     | core_width: F64 | halo: Str                 | halo_width: F64 {
@@ -15,6 +15,8 @@ pub table Look | core: Str     | core_width: F64 | halo: Str                 | h
   plain        | "#1c1016"     | 2.6             | "rgb(255 240 220 / 0.4)"  | 5.4
   loose        | "#ffffff"     | 3.4             | "rgb(90 225 255 / 0.6)"   | 13.0
   stuck        | "#ffe3dd"     | 2.6             | "rgb(255 40 50 / 0.75)"   | 11.0
+  fair         | "#ffffff"     | 3.4             | "rgb(70 235 130 / 0.7)"   | 13.0
+  unfair       | "#1c1016"     | 3.4             | "rgb(255 160 40 / 0.8)"   | 13.0
   mended       | "#ffd166"     | 1.3             | "rgb(255 209 102 / 0.16)" | 4.0
 }
 
@@ -48,13 +50,14 @@ pub fn paint_tag(pen: Pen, tag: Tag, zoom: F64) {
   })
 }
 
-// A two-headed arrow on each block says which way it can go, and not which way it should.
-pub fn paint_arrows(pen: Pen, fault: Fault, zoom: F64) {
+// A two-headed arrow on each block says which way it can go, and not which way it should. They're
+// `gap` from the crack.
+pub fn paint_arrows(pen: Pen, fault: Fault, zoom: F64, gap: F64 = 30.0) {
   along = stride(fault.lean) / stride(fault.lean).length()
   through = Vector { x: F64(fault.through.x), y: F64(fault.through.y) }
   middle = slide_between(through - along * 70.0, fault.lean, 60.0, 940.0)
   for side in Side.all {
-    draw_at(pen, middle + along.quarter_turn() * (F64(side.sign()) * 30.0 * zoom), () => {
+    draw_at(pen, middle + along.quarter_turn() * (F64(side.sign()) * gap * zoom), () => {
       pen.rotate(along.y.atan2(along.x))
       pen.scale(zoom, zoom)
       half = [

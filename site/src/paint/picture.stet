@@ -11,14 +11,15 @@ import ./cracks { Look, Tag, paint_arrows, paint_crack, paint_tag }
 import ./creature { paint_creature, paint_ghost }
 import ./dust { Puff }
 import ./fossils { paint_footprint }
+import ./guide { Guide }
 import ./drawing { Pen, draw_at, fill_disc, frame }
 import ./plates { Plates }
 import ./rock { paint_shards, paint_trees }
 
 pub data Walker { x: F64, opacity: F64, is_ghost: Bool = false }
 
-// All that changes from one frame to the next. There's a slip and a look for each crack, and the
-// last three fields are only for the replay.
+// All that changes from one frame to the next. There's a slip and a look for each crack. The
+// guide is only for the workshop, and the last three fields are only for the replay.
 pub data Picture {
   slips: List<F64>,
   looks: List<Look>,
@@ -26,6 +27,7 @@ pub data Picture {
   tags: List<Tag> = [],
   arrows_on: Int? = none,
   puffs: List<Puff> = [],
+  guide: Guide? = none,
   ground: Ground? = none,
   walker: Walker? = none,
   gilded_to: F64? = none,
@@ -44,6 +46,7 @@ pub fn Picture.paint(self, pen: Pen, camera: Camera, mountain: Mountain, plates:
   draw_at(pen, @drift, () => {
     for puff in @puffs { puff.paint(pen, mountain, @slips) }
     if @arrows_on is some(crack) { paint_arrows(pen, mountain.site.faults[crack], zoom) }
+    if @guide is some(guide) { guide.paint(pen, zoom) }
     for tag in @tags { paint_tag(pen, tag, zoom) }
     if @gilded_to is some(end) { paint_gilded_trail(pen, mountain, plates.mountain.area, end) }
     if @walker is some(walker) { walker.paint(pen, mountain) }
@@ -68,7 +71,7 @@ fn Picture.paint_land(self, pen: Pen, mountain: Mountain, plates: Plates, zoom: 
 
 // The bolder looks go on top.
 fn Picture.paint_cracks(self, pen: Pen, mountain: Mountain, zoom: F64) {
-  for layer in [Look.mended, Look.plain, Look.stuck, Look.loose] {
+  for layer in [Look.mended, Look.plain, Look.unfair, Look.stuck, Look.loose, Look.fair] {
     for crack, look in @looks {
       if look == layer { paint_crack(pen, mountain, @slips, crack, look, zoom) }
     }

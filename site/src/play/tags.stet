@@ -8,26 +8,24 @@ import ../world/vector { Vector }
 // A tag only needs this much room round it, and after that it keeps to the foot of the cliff.
 const elbow_room = 55.0
 
-// Where each crack's tag goes, well clear of the other cracks.
 pub fn tag_spots(mountain: Mountain, cliff: Cliff) -> List<Vector?> {
-  places = mountain.face(:right, slips_of(cliff), section.grown_by(-36.0))
-  dots = mountain.dots(slips_of(cliff), section.grown_by(elbow_room))
-  List.filled_by(cliff.faults.size, crack => {
-    var best: Vector? = none, best_score = -1.0
-    var choices = places.filter(dot => dot.crack == crack)
+  List.filled_by(cliff.faults.size, crack => tag_spot(mountain, slips_of(cliff), crack))
+}
 
-    // A made crack can run so near the edge that its tag has to go there too.
-    if choices.is_empty() {
-      choices = mountain.face(:right, slips_of(cliff), section).filter(dot => dot.crack == crack)
-    }
+// Where a crack's tag goes, well clear of the other cracks.
+pub fn tag_spot(mountain: Mountain, slips: [F64], crack: Int) -> Vector? {
+  in_view = mountain.face(:right, slips, section).filter(dot => dot.crack == crack)
+  inside = in_view.filter(dot => section.grown_by(-36.0).has(dot.at))
+  dots = mountain.dots(slips, section.grown_by(elbow_room))
+  var best: Vector? = none, best_score = -1.0
 
-    for dot in choices {
-      score = room_round(dot, dots) + dot.at.y / 100.0
-      if score > best_score { (best, best_score) = (dot.at, score) }
-    }
+  // A made crack can run so near the edge that its tag has to go there too.
+  for dot in if inside.is_empty() { in_view } else { inside } {
+    score = room_round(dot, dots) + dot.at.y / 100.0
+    if score > best_score { (best, best_score) = (dot.at, score) }
+  }
 
-    best
-  })
+  best
 }
 
 fn room_round(dot: Dot, dots: [Dot]) -> F64 {

@@ -1,0 +1,105 @@
+// The state of the workshop, and the only code that changes it.
+import ./game { Touch }
+import ./play/bench { Bench }
+import ./play/grip { Contact }
+import ./play/motion { Motion }
+import ./replay
+import ./world/made { Made, Refusal, max_quakes }
+import ./world/mountain { Mountain }
+import ./world/plan { Terrain }
+import ./world/vector { Vector }
+
+pub var bench = Bench(blank_draft())
+
+// There's a slip for every crack that there could be, so that an undone one can ease back to 0.
+pub var motion = Motion { slips: shown_slips() }
+var drawn_faults = @bench.shown_faults()
+pub var is_over_line = false
+
+// A drag moves the picture, so it's measured against where the picture was when it began.
+var drift_at_press = Vector {}
+
+// These are apart from the bench, so that the slow ones aren't worked out again as a pointer moves.
+live made = @bench.draft
+live terrain = @made.plan.terrain
+pub live mountain = Mountain(@terrain.broken_by(@drawn_faults))
+pub live held = @bench.held_quake()
+live held_refusal = if @held is some(quake) { @made.refusal(quake) } else { none }
+
+// What's wrong with the earthquake that's being held, or with the one that has just been refused.
+pub live objection: Refusal? = if @bench.news is :refused(refusal) {
+  refusal
+} else {
+  @held_refusal
+}
+
+fn shown_slips() -> List<F64> {
+  List.filled_by(max_quakes, crack => @bench.shown_slip(crack))
+}
+
+pub fn advance(seconds: F64) {
+  @motion.advance(shown_slips(), @bench.grip, seconds)
+  redraw()
+}
+
+// A fault that has been taken away is still drawn until its blocks are back.
+fn redraw() {
+  faults = @bench.shown_faults()
+  if faults == @drawn_faults { return }
+  is_closing = faults.size < @drawn_faults.size and @motion.slips[faults.size] != 0.0
+  if not is_closing { @drawn_faults = faults }
+}
+
+fn make(change: fn(edit Bench)) {
+  change(edit @bench)
+  redraw()
+}
+
+fn contact_of(touch: Touch) -> Contact {
+  Contact { at: touch.at - @drift_at_press, pixel: touch.pixel }
+}
+
+pub fn press(touch: Touch) {
+  if @bench.pointer() is not none { return }
+  @drift_at_press = @motion.drift
+  contact = contact_of(touch)
+  make(it => it.press(touch.pointer, contact, touch.reach))
+}
+
+pub fn move(touch: Touch) {
+  contact = contact_of(touch)
+  if @bench.pointer() is not none { return make(it => it.drag(touch.pointer, contact)) }
+  part = @bench.line.map(line => line.part_at(touch.at - @motion.drift, touch.reach))
+  @is_over_line = part is some(:line | :knob)
+}
+
+pub fn release(pointer: Int) {
+  if @bench.pointer() is not none { make(it => it.release(pointer)) }
+}
+
+pub fn move_line(units: Int) { make(it => it.adjust(units, 0)) }
+pub fn turn_line(turns: Int) { make(it => it.adjust(0, turns)) }
+pub fn nudge(steps: Int) { make(it => it.nudge(steps)) }
+pub fn let_go() { make(it => it.let_go()) }
+pub fn put_back() { make(it => it.put_back()) }
+pub fn rub_out() { make(it => it.rub_out()) }
+pub fn escape() { make(it => it.escape()) }
+pub fn undo() { make(it => it.undo()) }
+
+// The whole mountain of the cliff that was last open.
+fn blank_draft() -> Made { Made(Terrain.of(game.mountain.site)) }
+
+pub fn start_again() { begin(blank_draft()) }
+
+fn begin(take opening: Made) {
+  @bench = Bench(opening)
+  @motion = Motion { slips: shown_slips() }
+  @drawn_faults = @bench.shown_faults()
+}
+
+pub fn enter() {
+  if game.is_in_workshop { return }
+  replay.pause()
+  begin(blank_draft())
+  game.enter_workshop()
+}
