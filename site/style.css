@@ -34,9 +34,28 @@
   pointer-events: none;
 }
 
-.game > header hgroup { text-shadow: 0 1px 10px rgb(0 0 0 / 0.45) }
+.game > header hgroup { flex: 1; min-width: 0; text-shadow: 0 1px 10px rgb(0 0 0 / 0.45) }
 .game > header h1 { font: 600 0.75rem var(--font-sans); letter-spacing: 0.14em; text-transform: uppercase }
-.game > header h2 { margin: 0; font: 700 1.9rem / 1.15 var(--font-heading) }
+.game > header :is(h2, .name) { margin: 0; font: 700 1.9rem / 1.15 var(--font-heading) }
+
+/* A made cliff's name keeps its spaces, and breaks anywhere rather than push the menu aside. */
+.game > header h2 { white-space: pre-wrap; overflow-wrap: anywhere }
+
+.name { display: flex; align-items: center; gap: 0.4rem; max-width: 26rem; pointer-events: auto }
+.name svg { flex: none; width: 0.65em; height: 0.65em }
+.name input::placeholder { color: rgb(253 243 225 / 0.75) }
+
+.name input {
+  flex: 1;
+  width: 0;
+  min-height: 0;
+  padding: 0.1rem 0.4rem;
+  border-color: transparent;
+  background: rgb(28 16 22 / 0.35);
+  color: inherit;
+  font: inherit;
+  text-overflow: ellipsis;
+}
 
 .game nav { display: flex; gap: 0.4rem; pointer-events: auto }
 .game nav button { border-color: transparent; background: rgb(28 16 22 / 0.6) }
@@ -107,7 +126,8 @@ dialog.atlas { width: min(46rem, 100vw - 1.5rem); max-width: none }
 @media (max-width: 640px), (max-height: 520px) {
   .game > header { padding: 0.75rem 1rem }
   .game > header h1 { font-size: 0.62rem; letter-spacing: 0.08em }
-  .game > header h2 { font-size: 1.3rem }
+  .game > header :is(h2, .name) { font-size: 1.3rem }
+  .name input { font-size: 1.05rem }
   .words [role=status] { font-size: 0.98rem }
   .tools .ghost span, nav span { position: absolute; width: 1px; height: 1px; overflow: hidden; clip-path: inset(50%) }
 }

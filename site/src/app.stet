@@ -6,11 +6,11 @@ import ./epilogue { Epilogue }
 import ./game
 import ./help { Help }
 import ./keys
+import ./naming { NameField }
 import ./sound
 import ./stage { Stage }
 import ./toolbar { Toolbar }
 import ./workbar { Workbar }
-import ./workshop
 
 type Sheet = atlas | help
 
@@ -30,10 +30,10 @@ view Page() {
       <hgroup>
         if game.is_in_workshop {
           <h1>"Break your own"</h1>
-          <h2>{workshop.bench.draft.plan.site().name}</h2>
+          <NameField/>
         } else {
           <h1>"Mend the Broken Mountain"</h1>
-          <h2>{game.mountain.site.name}</h2>
+          <h2><bdi>{game.mountain.site.name}</bdi></h2>
         }
       </hgroup>
       <Menu/>

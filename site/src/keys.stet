@@ -37,6 +37,7 @@ pub const workshop_commands: List<Command<Craft>> = [
 var listener = shortcuts.Listener()
 
 pub fn press(key: KeyEvent) {
+  if key.in_text_field { return }
   is_taken = if game.is_in_workshop { press_in_workshop(key) } else { press_in_game(key) }
 
   // Enter lets go, but only on the cliff, since on a button it has to press that button.

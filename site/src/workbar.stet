@@ -1,5 +1,6 @@
 // The bar under the cliff in the workshop: what to do next, how things stand, and the tools.
 import icons { Icon }
+import ./draft
 import ./play/grip { Grip }
 import ./toolbar { describe_pull }
 import ./workshop
@@ -16,6 +17,7 @@ pub view Workbar() {
         if workshop.bench.line is some(line) {
           <li>"At {line.x}, {line.lean.name.replace("_", " ")}"</li>
         }
+        if draft.has_failed { <li class="lost">"Not saved"</li> }
       </ul>
     </div>
     <div class="tools">

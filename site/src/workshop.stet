@@ -1,4 +1,5 @@
 // The state of the workshop, and the only code that changes it.
+import ./draft
 import ./game { Touch }
 import ./play/bench { Bench }
 import ./play/grip { Contact }
@@ -6,10 +7,10 @@ import ./play/motion { Motion }
 import ./replay
 import ./world/made { Made, Refusal, max_quakes }
 import ./world/mountain { Mountain }
-import ./world/plan { Terrain }
+import ./world/plan { Name, Terrain }
 import ./world/vector { Vector }
 
-pub var bench = Bench(blank_draft())
+pub var bench = Bench(first_draft())
 
 // There's a slip for every crack that there could be, so that an undone one can ease back to 0.
 pub var motion = Motion { slips: shown_slips() }
@@ -51,7 +52,9 @@ fn redraw() {
 }
 
 fn make(change: fn(edit Bench)) {
+  before = copy @bench.draft
   change(edit @bench)
+  if @bench.draft != before { draft.keep(@bench.draft) }
   redraw()
 }
 
@@ -85,11 +88,20 @@ pub fn put_back() { make(it => it.put_back()) }
 pub fn rub_out() { make(it => it.rub_out()) }
 pub fn escape() { make(it => it.escape()) }
 pub fn undo() { make(it => it.undo()) }
+pub fn rename(name: Name) { make(it => it.rename(name)) }
 
 // The whole mountain of the cliff that was last open.
 fn blank_draft() -> Made { Made(Terrain.of(game.mountain.site)) }
 
-pub fn start_again() { begin(blank_draft()) }
+// After a reload in the workshop, the draft comes back even if it has no earthquake.
+fn first_draft() -> Made {
+  if game.is_in_workshop and draft.find() is some(kept) { kept } else { blank_draft() }
+}
+
+pub fn start_again() {
+  begin(blank_draft())
+  draft.keep(@bench.draft)
+}
 
 fn begin(take opening: Made) {
   @bench = Bench(opening)
@@ -100,6 +112,14 @@ fn begin(take opening: Made) {
 pub fn enter() {
   if game.is_in_workshop { return }
   replay.pause()
-  begin(blank_draft())
+  if draft.find() is some(kept) and not kept.is_whole() { begin(kept) } else { start_again() }
   game.enter_workshop()
+}
+
+// Otherwise this tab's next change would wipe out what another has done.
+task follow_other_tabs {
+  restart on draft.kept_plan
+
+  if not game.is_in_workshop or draft.kept_plan == @bench.draft.plan { return }
+  if draft.find() is some(kept) { begin(kept) }
 }
