@@ -5,6 +5,7 @@ import ./history/film { footfalls_at, is_quaking }
 import ./paint/dust { Puff }
 import ./replay
 import ./sound
+import ./workshop
 import ./world/vector { Vector }
 
 const puff_seconds = 0.9
@@ -55,6 +56,28 @@ task answer_news {
       sound.refuse()
       tremble(0.35)
     }
+    else => return
+  }
+}
+
+task grind_in_workshop {
+  restart on workshop.bench.grip?.steps()
+
+  grip = workshop.bench.grip else return
+  sound.clunk()
+  puff_from(grip.crack)
+}
+
+task answer_workshop_news {
+  restart on workshop.bench.news
+
+  match workshop.bench.news {
+    :quaked(crack) => {
+      sound.rumble()
+      tremble(0.6)
+      puff_from(crack)
+    }
+    :refused(_) | :none_found => sound.refuse()
     else => return
   }
 }

@@ -72,6 +72,7 @@ view BlockButtons() {
 }
 
 view DraftButtons() {
+  <button on.click={workshop.surprise()}><Icon name={icons.dices}/>"Surprise me"</button>
   <div role="group" aria-label="Second thoughts">
     <button class="ghost" disabled={not workshop.bench.can_undo()} on.click={workshop.undo()}>
       <Icon name={icons.undo_2}/><span>"Undo"</span>
@@ -84,6 +85,7 @@ view DraftButtons() {
 
 fn describe_bench() -> Text {
   bench = workshop.bench
+  if workshop.surprise.running { return "Looking for a fair earthquake…" }
   if bench.grip is some(grip) and workshop.held is not none { return describe_hold(grip) }
   match bench.news {
     :refused(:full) => reason_for(:full)

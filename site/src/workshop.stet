@@ -1,4 +1,5 @@
 // The state of the workshop, and the only code that changes it.
+import random
 import ./draft
 import ./game { Touch }
 import ./play/bench { Bench }
@@ -7,7 +8,7 @@ import ./play/motion { Motion }
 import ./replay
 import ./world/made { Made, Refusal, max_quakes }
 import ./world/mountain { Mountain }
-import ./world/plan { Name, Terrain }
+import ./world/plan { Name, Terrain, random_quake }
 import ./world/vector { Vector }
 
 pub var bench = Bench(first_draft())
@@ -51,7 +52,13 @@ fn redraw() {
   if not is_closing { @drawn_faults = faults }
 }
 
+// A move of the maker's own calls off any search.
 fn make(change: fn(edit Bench)) {
+  surprise.stop()
+  apply(change)
+}
+
+fn apply(change: fn(edit Bench)) {
   before = copy @bench.draft
   change(edit @bench)
   if @bench.draft != before { draft.keep(@bench.draft) }
@@ -88,7 +95,30 @@ pub fn put_back() { make(it => it.put_back()) }
 pub fn rub_out() { make(it => it.rub_out()) }
 pub fn escape() { make(it => it.escape()) }
 pub fn undo() { make(it => it.undo()) }
-pub fn rename(name: Name) { make(it => it.rename(name)) }
+pub fn rename(name: Name) { apply(it => it.rename(name)) }
+
+// This leaves time for the last try on a slow phone, within the two seconds that are promised.
+const search_time = 1300ms
+const tries_between_frames = 4
+
+pub action surprise() {
+  skip if running
+
+  apply(it => it.put_back())
+  if not @bench.has_room() { return }
+  (start, seed) = (Clock.monotonic(), Random.below(1 << 48))
+  var rng = random.new(seed), tries = 0
+  while game.is_in_workshop and Clock.monotonic() - start < search_time {
+    quake = random_quake(edit rng)
+    var is_made = false
+    apply(it => is_made = it.add(quake) is none)
+    if is_made { return }
+    tries += 1
+    if tries % tries_between_frames == 0 { await sleep(5ms) }
+  }
+
+  @bench.give_up()
+}
 
 // The whole mountain of the cliff that was last open.
 fn blank_draft() -> Made { Made(Terrain.of(game.mountain.site)) }
@@ -104,6 +134,7 @@ pub fn start_again() {
 }
 
 fn begin(take opening: Made) {
+  surprise.stop()
   @bench = Bench(opening)
   @motion = Motion { slips: shown_slips() }
   @drawn_faults = @bench.shown_faults()

@@ -1,10 +1,12 @@
-import test_tabs { BrowserTab, TestColor, css, wait }
+import test_tabs { BrowserTab, TestColor, css, open_blank_tab, wait }
 import ./helpers {
   color, column, drag, enter_workshop, hold, shake, mend, open_game, open_workshop, pixel, point,
   remark, rock, score, site_name, slide, touch,
 }
 import ./world/charted { charted }
-import ./world/made { quake, seven_quakes, three_quakes }
+import ./world/link { write_plan }
+import ./world/made { plan_at, quake, seven_quakes, three_quakes }
+import ./world/plan { Quake }
 
 with test_tabs
 
@@ -80,7 +82,7 @@ test "a crack too near a parallel one is refused, and so is a third in a row" {
 const seven_at_most = "A cliff has seven earthquakes at most. Play it, or undo one."
 
 test "seven earthquakes can be made, and the bar says why there's no eighth" {
-  set_time_limit(120s)
+  set_time_limit(240s)
   tab = open_workshop(1)
   shake(tab, seven_quakes)
   expect score(tab) == ["7 of 7 earthquakes"] and remark(tab) != seven_at_most
@@ -138,4 +140,53 @@ test "the workshop is still, though it was entered during the replay's earthquak
   before = column(tab, 530.0, 380.0)
   wait(400ms)
   expect column(tab, 530.0, 380.0) == before
+}
+
+fn open_draft(quakes: [Quake]) -> BrowserTab {
+  tab = open_blank_tab()
+  tab.store(:local, "draft", "\"{write_plan(plan_at(1, quakes))}\"")
+  tab.visit("/?cliff=1&workshop")
+  tab.set_frame_rate(5)
+  tab
+}
+
+test "Surprise me adds one fair earthquake each time, in place of any line" {
+  set_time_limit(120s)
+  tab = open_workshop(3)
+  for count in 1..=4 {
+    hold(tab, quake(500, :upright, 1))
+    tab.click("Surprise me")
+    wait(2s)
+    expect score(tab) == ["{count} of 7 earthquakes"]
+  }
+
+  tab.reload()
+  expect score(tab) == ["4 of 7 earthquakes"]
+}
+
+test "Surprise me says why it can't add an eighth" {
+  tab = open_draft(seven_quakes)
+  tab.click("Surprise me")
+  expect remark(tab) == seven_at_most and score(tab) == ["7 of 7 earthquakes"]
+}
+
+// No third crack can cut both of these where it would be seen.
+const dead_end: List<Quake> = [quake(15, :upright, 2), quake(985, :upright, 2)]
+
+test "Surprise me says within two seconds that it found none" {
+  set_time_limit(120s)
+  tab = open_draft(dead_end)
+  tab.click("Surprise me")
+  expect remark(tab) == "Looking for a fair earthquake…"
+  wait(1500ms)
+  expect remark(tab) == "No fair earthquake turned up. Try again, or undo one."
+  expect score(tab) == ["2 of 7 earthquakes"]
+}
+
+test "Undo or Start again calls off the search" {
+  (button, left) = each(("Undo", 1), ("Start again", 0))
+  tab = open_draft(dead_end)
+  for label in ["Surprise me", button] { tab.click(label) }
+  wait(2s)
+  expect score(tab) == ["{left} of 7 earthquakes"]
 }

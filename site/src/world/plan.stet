@@ -1,5 +1,6 @@
 // What a maker chooses: a mountain, its earthquakes and a name. A plan can come from a link that
 // anyone has written, so it promises nothing. made.stet has the rules that it must keep.
+import random
 import unicode
 import ../rules/fault { Fault, Lean, Point }
 import ./land { Bedding }
@@ -39,6 +40,15 @@ pub data Quake { x: Crossing, lean: Lean, steps: Steps }
 
 pub fn Quake.fault(self) -> Fault {
   Fault { through: Point { x: @x, y: crossing_height }, lean: @lean, throw: @steps }
+}
+
+// Few earthquakes near the edges are fair, so these keep to the middle.
+pub fn random_quake(edit rng: random.Rng) -> Quake {
+  Quake {
+    x: rng.between(100, 900),
+    lean: Lean.all[rng.below(Lean.all.size)],
+    steps: rng.between(1, max_steps) * if rng.chance(0.5) { -1 } else { 1 },
+  }
 }
 
 // The part of a text that fits in a name: one line, of 30 characters as a reader counts them.
