@@ -107,8 +107,11 @@ canvas.held { cursor: grabbing }
 
 dialog { background: #271820; color: var(--paper) }
 dialog h2 { font: 700 1.5rem var(--font-heading) }
-dialog.help { width: min(34rem, 100vw - 1.5rem); max-width: none }
+dialog.help, dialog.uncopied { width: min(34rem, 100vw - 1.5rem); max-width: none }
 dialog.atlas { width: min(46rem, 100vw - 1.5rem); max-width: none }
+
+/* A toast goes under the menu, where it covers no tools. */
+.toasts { --toasts-inset: 3.75rem 1rem auto auto }
 
 /* The words go above the tools, unless the window is too short and they can be side by side. */
 @media (max-width: 1080px) and (min-height: 521px), (max-width: 560px) {

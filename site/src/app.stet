@@ -7,10 +7,13 @@ import ./game
 import ./help { Help }
 import ./keys
 import ./naming { NameField }
+import ./sharing { BrowserCopier, Copier, CopyLink, CopyNotices }
 import ./sound
 import ./stage { Stage }
 import ./toolbar { Toolbar }
 import ./workbar { Workbar }
+
+with Copier = BrowserCopier {}
 
 type Sheet = atlas | help
 
@@ -48,6 +51,7 @@ view Page() {
     }
     if @open_sheet == :atlas { <Atlas on.close={@open_sheet = none}/> }
     if @open_sheet == :help { <Help on.close={@open_sheet = none}/> }
+    <CopyNotices/>
     <tooltips.Tooltips/>
   </main>
 }
@@ -57,6 +61,7 @@ view Menu() {
     <button on.click={@open_sheet = :atlas}>
       <Icon name={icons.mountain}/><span>"Cliffs"</span>
     </button>
+    if not game.is_in_workshop { <CopyLink place={game.place}/> }
     <button
       class="icon"
       aria-label={if sound.is_muted { "Turn sound on" } else { "Turn sound off" }}

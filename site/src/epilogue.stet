@@ -3,6 +3,7 @@ import icons { Icon }
 import ./game
 import ./replay
 import ./stars { StarRow }
+import ./workshop
 
 pub view Epilogue() {
   <footer class="bar epilogue">
@@ -12,9 +13,13 @@ pub view Epilogue() {
       <button class="ghost" on.click={game.start_over()}>
         <Icon name={icons.rotate_ccw}/><span>"Restart"</span>
       </button>
-      <button class="primary" on.click={game.go_on()}>
-        "Next cliff" <Icon name={icons.arrow_right}/>
-      </button>
+      if game.place is :made(_) {
+        <button class="primary" on.click={workshop.enter()}>"Break your own"</button>
+      } else {
+        <button class="primary" on.click={game.go_on()}>
+          "Next cliff" <Icon name={icons.arrow_right}/>
+        </button>
+      }
     </div>
   </footer>
 }

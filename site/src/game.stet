@@ -163,7 +163,7 @@ pub fn go_on() {
       go_wild(5)
     }
     :wild(count, _) => go_wild(count)
-    :made(_) => go_wild(5)
+    :made(_) => panic("a made cliff has no next one")
   }
 }
 

@@ -2,6 +2,7 @@
 import icons { Icon }
 import ./draft
 import ./play/grip { Grip }
+import ./sharing { CopyLink }
 import ./toolbar { describe_pull }
 import ./workshop
 import ./world/made { Refusal, max_quakes }
@@ -21,8 +22,8 @@ pub view Workbar() {
       </ul>
     </div>
     <div class="tools">
-      <div class="breaking"><LineButtons/><BlockButtons/></div>
-      <div class="keeping"><DraftButtons/></div>
+      <div><LineButtons/><BlockButtons/></div>
+      <div><DraftButtons/></div>
     </div>
   </footer>
 }
@@ -73,14 +74,18 @@ view BlockButtons() {
 
 view DraftButtons() {
   <button on.click={workshop.surprise()}><Icon name={icons.dices}/>"Surprise me"</button>
-  <div role="group" aria-label="Second thoughts">
+  <div role="group" aria-label="The draft">
     <button class="ghost" disabled={not workshop.bench.can_undo()} on.click={workshop.undo()}>
       <Icon name={icons.undo_2}/><span>"Undo"</span>
     </button>
     <button class="ghost" on.click={workshop.start_again()}>
       <Icon name={icons.rotate_ccw}/><span>"Start again"</span>
     </button>
+    <CopyLink class="ghost" place={workshop.place}/>
   </div>
+  <button class="primary" disabled={workshop.place is none} on.click={workshop.play()}>
+    "Play it"
+  </button>
 }
 
 fn describe_bench() -> Text {

@@ -8,6 +8,7 @@ import ./play/motion { Motion }
 import ./replay
 import ./world/made { Made, Refusal, max_quakes }
 import ./world/mountain { Mountain }
+import ./world/place { Broken, Place }
 import ./world/plan { Name, Terrain, random_quake }
 import ./world/vector { Vector }
 
@@ -27,6 +28,9 @@ live terrain = @made.plan.terrain
 pub live mountain = Mountain(@terrain.broken_by(@drawn_faults))
 pub live held = @bench.held_quake()
 live held_refusal = if @held is some(quake) { @made.refusal(quake) } else { none }
+
+// Where the draft is played, once it has an earthquake.
+pub live place = Broken.of(@made).map(cliff => Place.made(cliff))
 
 // What's wrong with the earthquake that's being held, or with the one that has just been refused.
 pub live objection: Refusal? = if @bench.news is :refused(refusal) {
@@ -145,6 +149,10 @@ pub fn enter() {
   replay.pause()
   if draft.find() is some(kept) and not kept.is_whole() { begin(kept) } else { start_again() }
   game.enter_workshop()
+}
+
+pub fn play() {
+  if @place is some(destination) { game.go_to(destination) }
 }
 
 // Otherwise this tab's next change would wipe out what another has done.
