@@ -49,6 +49,7 @@
   flex: 1;
   width: 0;
   min-height: 0;
+  margin-top: 0.2rem;
   padding: 0.1rem 0.4rem;
   border-color: transparent;
   background: rgb(28 16 22 / 0.35);
@@ -160,6 +161,11 @@ dialog.atlas { width: min(46rem, 100vw - 1.5rem); max-width: none }
 /* In a window that's short and not very wide, the letters on the cliff have to do. */
 @media (max-width: 800px) and (max-height: 520px) {
   .tools .cracks { display: none }
+}
+
+/* "Break your own" takes two lines where there's only room for "Next cliff". */
+@media (max-width: 380px), (max-width: 640px) and (max-height: 520px) {
+  .epilogue .wordy { width: 5.5rem; padding: 0.2rem; line-height: 1.1; white-space: normal }
 }
 
 /* The workshop has two rows of tools: one for the next earthquake, and one for the whole draft. */

@@ -1,8 +1,10 @@
 import test_tabs { BrowserTab, css, open_blank_tab, wait }
 import ./helpers {
-  column, drag, keys_of, mend, open_game, point, remark, score, site_name, slide, stars,
+  column, drag, enter_workshop, hold, link_to, keys_of, mend, open_game, point, remark, score,
+  shake, site_name, slide, stars,
 }
 import ./world/charted { charted }
+import ./world/made { plan_at, quake, seven_quakes, three_quakes }
 import ./world/wild { wild_site }
 
 with test_tabs
@@ -229,6 +231,18 @@ test "the help opens, lists the keys, and closes" {
   expect tab.count(css("dialog")) == 0
 }
 
+test "the help explains the workshop, and puts that first when you're there" {
+  tab = open_game()
+  tab.click("How to play")
+  expect tab.texts(css("dialog h3")) == ["Break your own"]
+  tab.click("Workshop keys")
+  expect tab.is_visible("Turn it clockwise")
+  tab.click("Close")
+  enter_workshop(tab)
+  tab.click("How to play")
+  expect tab.texts(css("dialog h3")) == ["Break your own", "Mending a cliff"]
+}
+
 test "the bar's controls fit on the screen, before and after the cliff is mended" {
   set_time_limit(120s)
   (width, height) = each((360, 640), (667, 375), (820, 1100), (1100, 700))
@@ -256,6 +270,29 @@ test "the bar fits on each side of every size at which its layout changes" {
   tab.type("History", "44")
   expect remark(tab) == "The sea returns and buries the trail, and the mud turns to stone."
   expect sizes_too_small(tab) == []
+}
+
+test "the workshop's bar fits at those sizes too, with the most that it has to say" {
+  set_time_limit(120s)
+  tab = open_game(link_to(plan_at(2, three_quakes[..2])))
+  enter_workshop(tab)
+  shake(tab, three_quakes[..1])
+  hold(tab, quake(850, :shallow_right, 2))
+  expect remark(tab).starts_with("Unfair") and score(tab)[1] == "At 850, shallow right"
+  expect sizes_too_small(tab) == []
+}
+
+test "a made cliff's bar fits at those sizes, and its longest name leaves room for the menu" {
+  set_time_limit(120s)
+  plan = plan_at(1, seven_quakes, name: "W".repeat(30))
+  tab = open_game(link_to(plan))
+  tab.press("h")
+  mend(tab, plan.site())
+  tab.type("History", "44")
+  expect sizes_too_small(tab) == []
+  tab.resize(320, 568)
+  (name, menu) = (tab.bounding_box(css(".game > header h2")), tab.bounding_box(css("nav")))
+  expect not name.overlaps(menu) and menu.x + menu.width <= 320.0
 }
 
 // The sizes of window at which something leaves the bar, or is on top of something else.
@@ -289,6 +326,11 @@ fn bar_fits(tab: BrowserTab) -> Bool {
 test "random clicks and keys never break the page" {
   set_time_limit(120s)
   open_game("/?cliff=4").run_random_steps(60)
+}
+
+test "random clicks and keys never break the workshop" {
+  set_time_limit(120s)
+  open_game("/?cliff=4&workshop").run_random_steps(60)
 }
 
 test "pressing a crack that a nudge has just straightened picks that crack" {

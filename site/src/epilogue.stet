@@ -14,7 +14,7 @@ pub view Epilogue() {
         <Icon name={icons.rotate_ccw}/><span>"Restart"</span>
       </button>
       if game.place is :made(_) {
-        <button class="primary" on.click={workshop.enter()}>"Break your own"</button>
+        <button class="primary wordy" on.click={workshop.enter()}>"Break your own"</button>
       } else {
         <button class="primary" on.click={game.go_on()}>
           "Next cliff" <Icon name={icons.arrow_right}/>

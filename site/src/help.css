@@ -1,6 +1,7 @@
 header { display: flex; justify-content: space-between; align-items: center }
 p, ol { margin: 0.6rem 0 }
 ol { padding-inline-start: 1.25rem }
+h3 { margin: 1rem 0 0; font: 700 1.2rem var(--font-heading) }
 b { color: var(--gold) }
 
 svg[role=img] { display: block; width: 100%; border-radius: 0.5rem }

@@ -2,6 +2,7 @@
 import icons { Icon }
 import widgets/dialog
 import widgets/shortcuts
+import ./game
 import ./keys
 
 pub view Help(on.close) {
@@ -12,6 +13,19 @@ pub view Help(on.close) {
         <Icon name={icons.x}/>
       </button>
     </header>
+    if game.is_in_workshop {
+      <Breaking/>
+      <h3>"Mending a cliff"</h3>
+      <Mending/>
+    } else {
+      <Mending/>
+      <Breaking/>
+    }
+  </dialog.Dialog>
+}
+
+view Mending() {
+  <section>
     <p>
       "A fault is a crack where one block of rock slid past another. "
       "Undo them all, so that every layer and the buried trail run unbroken."
@@ -37,7 +51,34 @@ pub view Help(on.close) {
       <p>"Press a crack's letter to pick it, and Enter to let go."</p>
       <shortcuts.Sheet commands={keys.fixed_commands}/>
     </details>
-  </dialog.Dialog>
+  </section>
+}
+
+view Breaking() {
+  <section>
+    <h3>"Break your own"</h3>
+    <p>"The workshop, in the list of cliffs, lets you break a mountain for a friend to mend."</p>
+    <ol>
+      <li>
+        <b>"Draw a line"</b>
+        " across the rock. Drag the line to move it, or a knob to turn it. The eraser rubs it out."
+      </li>
+      <li>
+        <b>"Drag the rock beside it"</b>
+        " up to four steps. A green tick means that it's fair, and letting go makes the earthquake."
+      </li>
+      <li><b>"Name it,"</b>" and then play it or copy its link."</li>
+    </ol>
+    <p>
+      "You can make seven earthquakes, and two in a row can lean the same way. One that could mislead "
+      "a player is refused. Fair places get scarce, so try Surprise me if you're stuck."
+    </p>
+    <details>
+      <summary>"Workshop keys"</summary>
+      <p>"Press an arrow key to lay a line, and Enter to let go."</p>
+      <shortcuts.Sheet commands={keys.workshop_commands}/>
+    </details>
+  </section>
 }
 
 view Diagram() {

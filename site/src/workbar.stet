@@ -15,10 +15,11 @@ pub view Workbar() {
         <li>
           <Icon name={icons.activity}/>"{workshop.bench.new_crack()} of {max_quakes} earthquakes"
         </li>
-        if workshop.bench.line is some(line) {
+        if draft.has_failed {
+          <li class="lost">"Not saved"</li>
+        } else if workshop.bench.line is some(line) {
           <li>"At {line.x}, {line.lean.name.replace("_", " ")}"</li>
         }
-        if draft.has_failed { <li class="lost">"Not saved"</li> }
       </ul>
     </div>
     <div class="tools">
@@ -79,7 +80,7 @@ view DraftButtons() {
       <Icon name={icons.undo_2}/><span>"Undo"</span>
     </button>
     <button class="ghost" on.click={workshop.start_again()}>
-      <Icon name={icons.rotate_ccw}/><span>"Start again"</span>
+      <Icon name={icons.trash_2}/><span>"Start again"</span>
     </button>
     <CopyLink class="ghost" place={workshop.place}/>
   </div>
