@@ -1,10 +1,13 @@
 // Judges whether a cliff is fair to the eye, without fairness.stet or any of its limits.
+import random
 import ../rules/cliff { Cliff }
 import ../rules/fault { Fault, Point }
 import ./charted { charted }
 import ./fairness { reachable }
 import ./land { Land }
+import ./made { Made }
 import ./model { face_of, faces_of, grain_spacing, is_in_view, place_of, right_of }
+import ./plan { Quake, Terrain, random_quake }
 import ./site { Site }
 import ./vector { Vector }
 import ./wild { deal_site, wild_site }
@@ -127,6 +130,31 @@ test "no wild cliff that's dealt misleads the eye" {
   set_time_limit(120s)
   count = each(2..=7)
   for i in 0..20 { expect flaws(deal_site(i * 4999, count)) == [] }
+}
+
+// A cliff as a maker might leave it, who likes the edges, parallel cracks and single steps.
+fn made_site(seed: Int) -> Site {
+  var rng = random.new(seed), made = Made(Terrain.of(charted[seed % charted.size]))
+  for _ in 0..40 {
+    quake = random_quake(edit rng)
+    _ = made.add(Quake {
+      x: if rng.chance(0.3) { rng.between(-100, 1100) } else { quake.x },
+      lean: if rng.chance(0.3) {
+        made.plan.quakes.last()?.lean else quake.lean
+      } else {
+        quake.lean
+      },
+      steps: if rng.chance(0.3) { 1 } else { quake.steps },
+    })
+  }
+
+  made.plan.site()
+}
+
+test "no cliff that the workshop accepts misleads the eye" {
+  set_time_limit(240s)
+  batch = each(0..6)
+  for i in 0..10 { expect flaws(made_site(batch * 10 + i)) == [] }
 }
 
 test "a seed whose trail can have too faint a break is passed over" {

@@ -63,3 +63,25 @@ test "a cliff with no name, or one that's all spaces, is Nameless Crag" {
   (name, shown) = each(("", "Nameless Crag"), (" \u{3000}", "Nameless Crag"), (" a  b", " a  b"))
   expect made_at(1, [], name: name).plan.site().name == shown
 }
+
+test "any earthquakes at all are made or refused, and Undo goes back through them exactly" (
+  terrain: Terrain,
+  tries: [(u8, Lean, Steps); 8],
+) {
+  var made = Made(terrain), before = List<Made>()
+
+  // There are so few places that lines often lie on each other, or meet at a point.
+  for (place, lean, steps) in tries {
+    last = copy made
+    if made.add(quake(Int(place) % 12 * 100 - 50, lean, steps)) is none {
+      before.push(last)
+    } else {
+      expect made == last
+    }
+  }
+
+  for earlier in reverse before {
+    made.undo()
+    expect made == earlier
+  }
+}
