@@ -1,7 +1,7 @@
 // What each thing that a maker does comes to: laying a line, pulling a block and letting go.
 import ../rules/fault { Fault }
 import ../world/made { Made, Refusal }
-import ../world/plan { Name, Quake, Steps, max_steps }
+import ../world/plan { Name, Plan, Quake, Steps, max_steps }
 import ./grip { Contact, Grip, Hand }
 import ./line { Line, middle_line }
 
@@ -21,6 +21,11 @@ pub type Bench {
   pub readonly stroke: Stroke? = none,
   pub readonly news: News = :opened,
 }
+  claim if @grip is some(grip) {
+    grip.crack == @draft.plan.quakes.size and @line?.lean == grip.lean and @stroke is none
+  }
+  // Only letting go or Surprise me makes an earthquake, and only Undo takes one back.
+  claim every method except [let_go, release, add, undo, rename] { @draft == old @draft }
 
 pub fn Bench.new(take draft: Made) -> Bench { Bench { draft } }
 
@@ -72,6 +77,8 @@ pub fn Bench.adjust(edit self, units: Int, turns: Int) {
 }
 
 fn Bench.take_hold(edit self, line: Line, hand: Hand?) {
+  proved require @line == line and @stroke is none
+
   @grip = Grip { crack: @new_crack(), lean: line.lean, from: 0, slip: 0.0, hand, reach: max_steps }
   @news = :adjusted
 }
@@ -84,8 +91,18 @@ pub fn Bench.nudge(edit self, steps: Int) {
   if edit @grip is some(grip) { grip.nudge(steps) }
 }
 
+// Whether a pointer went down at `start`, and has pulled nothing so far.
+spec fn Bench.is_untouched_since(self, start: Contact) -> Bool {
+  @held_quake() is none
+    and (if @stroke is some(stroke) { identical(stroke.start, start) and not stroke.is_pulling })
+    and if @grip?.hand is some(hand) { identical(hand.start, start) and not hand.is_pulling }
+}
+
 // A block that's been nudged goes back, since a tap mustn't make an earthquake.
 pub fn Bench.press(edit self, pointer: Int, start: Contact, reach: F64) {
+  claim if old @pointer() is none { @line == old @line }
+  claim if old @pointer() is none { @pointer() is none or @is_untouched_since(start) }
+
   if @pointer() is not none or not @has_room() { return }
   @put_back()
   line = @line else {
@@ -101,6 +118,13 @@ pub fn Bench.press(edit self, pointer: Int, start: Contact, reach: F64) {
 }
 
 pub fn Bench.drag(edit self, pointer: Int, contact: Contact) {
+  claim if old @pointer() != pointer { identical(self, old self) }
+  claim every start: Contact {
+    if old @is_untouched_since(start) and contact.pixel.distance_to(start.pixel) <= 8.0 {
+      identical(self, old self)
+    }
+  }
+
   if @pointer() != pointer { return }
   if edit @grip is some(grip) { grip.pull_to(contact) }
   stroke = copy @stroke else return
@@ -114,11 +138,22 @@ pub fn Bench.drag(edit self, pointer: Int, contact: Contact) {
 }
 
 pub fn Bench.release(edit self, pointer: Int) {
+  claim if old @held_quake() is none or old @pointer() != pointer {
+    @draft == old @draft and @line == old @line
+  }
+
   if @pointer() == pointer { @let_go() }
 }
 
 // If the earthquake is refused, the rock goes back and the line stays.
 pub fn Bench.let_go(edit self) {
+  claim @grip is none
+  claim if old @held_quake() is some(quake) and old @draft.refusal(quake) is none {
+    @draft.plan == Plan { ..old @draft.plan, quakes: old @draft.plan.quakes + [quake] }
+  } else {
+    @draft == old @draft and @line == old @line
+  }
+
   held = @held_quake()
   (@grip, @stroke) = (none, none)
   if held is some(quake) and @add(quake) is some(refusal) { @news = :refused(refusal) }
@@ -126,9 +161,16 @@ pub fn Bench.let_go(edit self) {
 
 // Makes an earthquake in place of the line's, unless it's refused.
 pub fn Bench.add(edit self, quake: Quake) -> Refusal? {
+  claim result == old @draft.refusal(quake)
+  claim if result is none {
+    @draft.plan == Plan { ..old @draft.plan, quakes: old @draft.plan.quakes + [quake] }
+  } else {
+    identical(self, old self)
+  }
+
   crack = @new_crack()
   if @draft.add(quake) is some(refusal) { return refusal }
-  @rub_out()
+  (@line, @grip, @stroke) = (none, none, none)
   @news = :quaked(crack)
   none
 }
@@ -153,6 +195,8 @@ pub fn Bench.rub_out(edit self) {
 
 // Escape takes back whatever was begun last.
 pub fn Bench.escape(edit self) {
+  claim @held_quake() is none
+
   if @grip is not none or @stroke is not none {
     @put_back()
   } else if @line is not none {
@@ -164,6 +208,13 @@ pub fn Bench.can_undo(self) -> Bool { @held_quake() is not none or not @draft.is
 
 // As in the game, if a block is being held away from where it was, this only puts that back.
 pub fn Bench.undo(edit self) {
+  spec quakes = old @draft.plan.quakes
+  claim if old @held_quake() is not none or quakes.is_empty() {
+    @draft == old @draft
+  } else {
+    @draft.plan == Plan { ..old @draft.plan, quakes: quakes[..quakes.size - 1] }
+  }
+
   was_pulled = @held_quake() is not none
   @put_back()
   if was_pulled or @draft.is_whole() { return }
@@ -173,3 +224,23 @@ pub fn Bench.undo(edit self) {
 }
 
 pub fn Bench.rename(edit self, take name: Name) { @draft.rename(name) }
+
+// A press that never gets more than 8 pixels from where it went down makes no earthquake, and
+// leaves the line as it was. This function is only here for its claim.
+pub fn a_tap_breaks_nothing(before: Bench, start: Contact, reach: F64, path: [Contact]) -> Bench {
+  require before.pointer() is none
+  require every contact in path { contact.pixel.distance_to(start.pixel) <= 8.0 }
+  claim result.draft == before.draft and result.line == before.line
+
+  var bench = before
+  bench.press(1, start, reach)
+  spec pressed = bench
+  for contact in path {
+    invariant identical(bench, pressed)
+
+    bench.drag(1, contact)
+  }
+
+  bench.release(1)
+  bench
+}

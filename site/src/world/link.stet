@@ -11,8 +11,33 @@ import ./plan { Crossing, Name, Plan, Quake, Steps, Terrain }
 import ./site { Scenery, Species }
 import ./wild { WildSeed }
 
-pub fn write_plan(plan: Plan) -> Text { seal(plan_bytes(plan)) }
+pub fn write_plan(plan: Plan) -> Text {
+  claim result.starts_with("m")
+
+  seal(plan_bytes(plan))
+}
+
 pub fn read_plan(code: Str) -> Plan? { plan_from(try unseal(code)) }
+
+pub proof fn a_plan_reads_back(plan: Plan) {
+  claim read_plan(write_plan(plan)) == plan
+
+  a_seal_opens(plan_bytes(plan))
+  plan_bytes_read_back(plan)
+}
+
+proof fn a_seal_opens(bytes: [u8]) {
+  claim unseal(seal(bytes)) == bytes
+
+  codec.base64_round_trip(bytes, codec.base64_url_safe)
+}
+
+proof fn plan_bytes_read_back(plan: Plan) { claim plan_from(plan_bytes(plan)) == plan }
+
+pub proof fn a_cut_code_is_not_read(plan: Plan, cut: Str) {
+  require write_plan(plan).starts_with(cut) and cut != write_plan(plan)
+  claim read_plan(cut) is none
+}
 
 fn seal(bytes: [u8]) -> Text {
   "m{codec.base64_with(bytes, codec.base64_url_safe)}.{crc32(0, bytes)}"
@@ -30,27 +55,64 @@ const quake_size = 4
 const end_of_quakes: u8 = 255
 
 fn plan_bytes(plan: Plan) -> List<u8> {
-  var bytes = terrain_bytes(plan.terrain)
-  for quake in plan.quakes { bytes.extend(quake_bytes(quake)) }
-  bytes.push(end_of_quakes)
-  bytes.extend(plan.name)
-  bytes
+  concat([terrain_bytes(plan.terrain), quakes_bytes(plan.quakes), plan.name])
 }
 
 fn plan_from(bytes: [u8]) -> Plan? {
   if bytes.size < terrain_size { return none }
   terrain = try terrain_from(bytes[..terrain_size])
-  var quakes = List<Quake>(), at = terrain_size
-  while (try bytes.get(at)) != end_of_quakes {
-    if bytes.size - at < quake_size { return none }
-    quakes.push(try quake_from(bytes[at..at + quake_size]))
-    at += quake_size
+  quakes = try quakes_from(bytes[terrain_size..])
+  name = try bytes[terrain_size + quakes.size * quake_size + 1..].utf8()
+  Plan { terrain, quakes, name: try Name.of(name) }
+}
+
+spec fn begins_with(bytes: [u8], quakes: [Quake]) -> Bool {
+  bytes.size >= quakes.size * 4 and every i in 0..quakes.size {
+    bytes[i * 4] != end_of_quakes and quake_at(bytes, i * 4) == quakes[i]
+  }
+}
+
+fn quakes_bytes(quakes: [Quake]) -> List<u8> {
+  claim begins_with(result, quakes)
+  claim result.size == quakes.size * 4 + 1 and result[quakes.size * 4] == end_of_quakes
+
+  var bytes = List<u8>()
+  for i, quake in quakes {
+    invariant bytes.size == i * 4 and begins_with(bytes, quakes[..i])
+
+    x = quake.x + x_bias
+    bytes.extend([u8(Int(quake.lean)), u8(x / 256), u8(x % 256), u8(quake.steps + steps_bias)])
   }
 
-  Plan { terrain, quakes, name: try Name.of(try bytes[at + 1..].utf8()) }
+  bytes.push(end_of_quakes)
+  bytes
+}
+
+fn quakes_from(bytes: [u8]) -> List<Quake>? {
+  claim if result is some(found) { found.size * 4 < bytes.size }
+  claim every written: List<Quake> {
+    if begins_with(bytes, written) and bytes.get(written.size * 4) == end_of_quakes {
+      result == written
+    }
+  }
+
+  var quakes = List<Quake>()
+  while (try bytes.get(quakes.size * quake_size)) != end_of_quakes {
+    invariant every written: List<Quake> {
+      if begins_with(bytes, written) and bytes.get(written.size * 4) == end_of_quakes {
+        quakes.size <= written.size and quakes == written[..quakes.size]
+      }
+    }
+
+    quakes.push(try quake_at(bytes, quakes.size * quake_size))
+  }
+
+  quakes
 }
 
 fn terrain_bytes(terrain: Terrain) -> List<u8> {
+  claim result.size == terrain_size and terrain_from(result) == terrain
+
   [
     u8(terrain.seed / 65_536),
     u8(terrain.seed / 256 % 256),
@@ -75,16 +137,10 @@ fn terrain_from(bytes: [u8]) -> Terrain? {
 const x_bias = 2048
 const steps_bias = 8
 
-fn quake_bytes(quake: Quake) -> List<u8> {
-  x = quake.x + x_bias
-  [u8(Int(quake.lean)), u8(x / 256), u8(x % 256), u8(quake.steps + steps_bias)]
-}
-
-fn quake_from(bytes: [u8]) -> Quake? {
-  [lean, high, low, steps] = bytes else return none
+fn quake_at(bytes: [u8], at: Int) -> Quake? {
   Quake {
-    x: try Crossing.of(Int(high) * 256 + low - x_bias),
-    lean: try Lean.all.get(lean),
-    steps: try Steps.of(Int(steps) - steps_bias),
+    lean: try Lean.all.get(try bytes.get(at)),
+    x: try Crossing.of(Int(try bytes.get(at + 1)) * 256 + (try bytes.get(at + 2)) - x_bias),
+    steps: try Steps.of(Int(try bytes.get(at + 3)) - steps_bias),
   }
 }

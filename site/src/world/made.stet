@@ -1,9 +1,11 @@
 // A cliff that's made in the workshop. There's no way to get one but an earthquake at a time, so it
 // keeps the workshop's rules whether it's a draft or has come by a link.
+import ../rules/attempt { Attempt }
 import ../rules/fault { Lean }
 import ./fairness { Flaw, find_flaw, has_plain_breaks, has_plain_jogs, is_fair }
 import ./mountain { Mountain }
 import ./plan { Name, Plan, Quake, Terrain }
+import ./site { Site }
 
 pub const max_quakes = 7
 
@@ -18,23 +20,34 @@ pub spec fn keeps_the_rules(terrain: Terrain, quakes: [Quake]) -> Bool {
     and (every i in 2..quakes.size {
       quakes[i].lean != quakes[i - 1].lean or quakes[i].lean != quakes[i - 2].lean
     })
-    and every count in 1..=quakes.size { passes_wild_checks(mountain_of(terrain, quakes[..count])) }
+    and every count in 1..=quakes.size { passes_wild_checks(site_after(terrain, quakes[..count])) }
 }
 
-pub spec fn passes_wild_checks(mountain: Mountain) -> Bool {
+fn site_after(terrain: Terrain, quakes: [Quake]) -> Site {
+  terrain.broken_by(quakes.map(quake => quake.fault()))
+}
+
+// These are what `wild_site` and `deal_site` claim of a new wild cliff.
+fn passes_wild_checks(site: Site) -> Bool {
+  mountain = Mountain(site)
   is_fair(mountain) and has_plain_breaks(mountain) and has_plain_jogs(mountain)
 }
 
-fn mountain_of(terrain: Terrain, quakes: [Quake]) -> Mountain {
-  Mountain(terrain.broken_by(quakes.map(quake => quake.fault())))
-}
+pub fn Made.new(terrain: Terrain) -> Made {
+  claim result.plan == Plan { terrain }
 
-pub fn Made.new(terrain: Terrain) -> Made { Made { plan: Plan { terrain } } }
+  Made { plan: Plan { terrain } }
+}
 
 // Makes a plan's earthquakes in turn, and gives none if the workshop would refuse one.
 pub fn Made.of(plan: Plan) -> Made? {
+  claim (result is not none) == keeps_the_rules(plan.terrain, plan.quakes)
+  claim if result is some(made) { made.plan == plan }
+
   var made = Made(plan.terrain)
-  for quake in plan.quakes {
+  for i, quake in plan.quakes {
+    invariant made.plan.terrain == plan.terrain and made.plan.quakes == plan.quakes[..i]
+
     if made.add(quake) is not none { return none }
   }
 
@@ -47,9 +60,11 @@ pub fn Made.is_full(self) -> Bool { @plan.quakes.size >= max_quakes }
 
 // Why this earthquake can't be the next, if it can't.
 pub fn Made.refusal(self, quake: Quake) -> Refusal? {
+  claim (result is none) == keeps_the_rules(@plan.terrain, @plan.quakes + [quake])
+
   if @is_full() { return :full }
   if @ends_with_two(quake.lean) { return :third_in_a_row }
-  :unfair(try find_flaw(mountain_of(@plan.terrain, @plan.quakes + [quake])))
+  :unfair(try find_flaw(Mountain(site_after(@plan.terrain, @plan.quakes + [quake]))))
 }
 
 fn Made.ends_with_two(self, lean: Lean) -> Bool {
@@ -58,10 +73,54 @@ fn Made.ends_with_two(self, lean: Lean) -> Bool {
 }
 
 pub fn Made.add(edit self, quake: Quake) -> Refusal? {
+  claim result == old @refusal(quake)
+  claim if result is none {
+    @plan == Plan { ..old @plan, quakes: old @plan.quakes + [quake] }
+  } else {
+    identical(self, old self)
+  }
+
   refusal = @refusal(quake)
   if refusal is none { @plan.quakes.push(quake) }
   refusal
 }
 
-pub fn Made.undo(edit self) { _ = @plan.quakes.pop() }
-pub fn Made.rename(edit self, take name: Name) { @plan.name = name }
+pub fn Made.undo(edit self) {
+  claim @plan == Plan { ..old @plan, quakes: old @plan.quakes[..max(old @plan.quakes.size - 1, 0)] }
+
+  _ = @plan.quakes.pop()
+}
+
+pub fn Made.rename(edit self, take name: Name) {
+  claim @plan == Plan { ..old @plan, name }
+
+  @plan.name = name
+}
+
+// The site that's played is the one that was checked, but for what's written about it.
+pub proof fn a_made_cliff_is_fair(made: Made) {
+  require not made.is_whole()
+  claim passes_wild_checks(Site { ..made.plan.site(), name: "", note: "" })
+
+  prove made.plan.quakes[..made.plan.quakes.size] == made.plan.quakes
+}
+
+// Sliding each fault back, latest first, earns all three stars. This is only here for its claim.
+pub fn mend_in_par(made: Made) -> Attempt {
+  claim result.cliff.faults == made.plan.site().faults
+  claim result.slides == made.plan.quakes.size and result.stars() == 3
+
+  faults = made.plan.site().faults
+  var attempt = Attempt(faults)
+  for crack in reverse 0..faults.size {
+    invariant attempt.cliff.faults == faults and not attempt.has_stumbled
+    invariant attempt.slides == faults.size - crack
+    invariant every i in 0..faults.size {
+      attempt.cliff.slips[i] == if i < crack { faults[i].throw } else { 0 }
+    }
+
+    _ = attempt.slide(crack, -faults[crack].throw)
+  }
+
+  attempt
+}

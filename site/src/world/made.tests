@@ -1,6 +1,5 @@
 import ./charted { charted }
 import ./plan { Steps }
-import ./site { Site }
 
 pub fn quake(x: Int, lean: Lean, steps: Steps) -> Quake { Quake { x, lean, steps } }
 

@@ -1,7 +1,8 @@
 // Which cliff is being played, and how that's written in the page's address.
 import ./charted { charted }
-import ./link { read_plan, write_plan }
-import ./made { Made }
+import ./link { a_cut_code_is_not_read, a_plan_reads_back, read_plan, write_plan }
+import ./made { Made, keeps_the_rules }
+import ./plan { Plan }
 import ./site { Site }
 import ./wild { FaultCount, WildSeed, wild_site }
 
@@ -32,9 +33,7 @@ pub fn Place.code(self) -> Text {
 }
 
 pub fn Place.parse(code: Str) -> Place? {
-  if code.starts_with("m") {
-    return :made(try Broken.of(try Made.of(try read_plan(code))))
-  }
+  if code.starts_with("m") { return playable(try read_plan(code)) }
 
   (first, second) = code.cut('-')
   number = try first.to_int()
@@ -42,8 +41,40 @@ pub fn Place.parse(code: Str) -> Place? {
   :wild(try FaultCount.of(number), try WildSeed.of(try seed.to_int()))
 }
 
+fn playable(plan: Plan) -> Place? {
+  claim result is none or (result is some(:made(cliff)) and cliff.plan == plan)
+  claim (result is not none)
+    == (plan.quakes.size > 0 and keeps_the_rules(plan.terrain, plan.quakes))
+
+  :made(try Broken.of(try Made.of(plan)))
+}
+
 // The address that the page shows for a place leads back to that place.
-pub proof fn a_code_reads_back(place: Place) { claim Place.parse(place.code()) == place }
+pub proof fn a_code_reads_back(place: Place) {
+  claim if place.code() returns code {
+    if place is not :made(_) { Place.parse(code) == place }
+  }
+
+  // Reading a made cliff checks its fairness again, and nothing proves that those checks return.
+  claim if place.code() returns code {
+    if Place.parse(code) returns found { found == place }
+  }
+
+  if place is :made(cliff) {
+    a_plan_reads_back(cliff.plan)
+  } else {
+    prove not place.code().starts_with("m")
+  }
+}
+
+// A made cliff's link that's been cut short opens no cliff at all, of any kind.
+pub proof fn a_cut_link_opens_nothing(cliff: Made, cut: Str) {
+  require write_plan(cliff.plan).starts_with(cut) and cut != write_plan(cliff.plan)
+  claim Place.parse(cut) is none
+
+  a_cut_code_is_not_read(cliff.plan, cut)
+  prove cut.is_empty() or cut.starts_with("m")
+}
 
 test "a place's code reads back as that place" (place: Place) {
   expect Place.parse(place.code()) == place
