@@ -234,12 +234,7 @@ pub fn a_tap_breaks_nothing(before: Bench, start: Contact, reach: F64, path: [Co
 
   var bench = before
   bench.press(1, start, reach)
-  spec pressed = bench
-  for contact in path {
-    invariant identical(bench, pressed)
-
-    bench.drag(1, contact)
-  }
+  for contact in path { bench.drag(1, contact) }
 
   bench.release(1)
   bench

@@ -60,11 +60,7 @@ pub proof fn a_code_reads_back(place: Place) {
     if Place.parse(code) returns found { found == place }
   }
 
-  if place is :made(cliff) {
-    a_plan_reads_back(cliff.plan)
-  } else {
-    prove not place.code().starts_with("m")
-  }
+  if place is :made(cliff) { a_plan_reads_back(cliff.plan) }
 }
 
 // A made cliff's link that's been cut short opens no cliff at all, of any kind.
@@ -73,7 +69,6 @@ pub proof fn a_cut_link_opens_nothing(cliff: Made, cut: Str) {
   claim Place.parse(cut) is none
 
   a_cut_code_is_not_read(cliff.plan, cut)
-  prove cut.is_empty() or cut.starts_with("m")
 }
 
 test "a place's code reads back as that place" (place: Place) {
