@@ -108,6 +108,8 @@ test "if the browser can't save the draft, the bar says so and work goes on" {
   shake(tab, three_quakes[..1])
   choose(tab, "Thunder Gap")
   enter_workshop(tab)
+  tab.hide()
+  tab.show()
   expect score(tab) == ["1 of 7 earthquakes", "Not saved"]
   tab.set_storage_full(false)
   shake(tab, three_quakes[1..2])
@@ -141,6 +143,11 @@ test "typing a name sets off no shortcuts" {
 test "a bad link doesn't open the workshop" {
   tab = open_game("/?cliff=5-42x&workshop")
   expect site_name(tab) == "Thunder Gap" and remark(tab).starts_with("That link didn't work")
+
+  // By the time that you're back from the workshop, the remark is out of date.
+  enter_workshop(tab)
+  choose(tab, "Thunder Gap")
+  expect remark(tab).starts_with("The footprints stop dead")
 }
 
 test "an input method can go past 30 characters, until it has finished spelling one" {

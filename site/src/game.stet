@@ -130,6 +130,7 @@ fn arrive(destination: Place, take site: Site) {
 pub fn enter_workshop() {
   if @play.hand() is not none { put_back() }
   @is_in_workshop = true
+  @is_stand_in = false
   show_address()
 }
 
