@@ -2,7 +2,8 @@
 
 A puzzle for the browser. A line of fossil footprints vanishes into a cliff that earthquakes have
 jumbled. Slide its blocks back along their faults, latest break first, until the trail runs
-unbroken. The cliff then replays its history, and the creature strolls across.
+unbroken. The cliff then replays its history, and the creature strolls across. You can also break a
+mountain of your own, and send it to a friend.
 
 It's written in Stet, and draws on a 2D canvas. Stet's pages are experimental, and this one has only
 been tried in Chromium.
@@ -52,15 +53,19 @@ The list of cliffs has a workshop, which starts with the mountain of the cliff t
 
 With a keyboard, ← and → lay a line and move it by 10 units, or by 1 with Shift. Q and E turn it, ↑ and
 ↓ slide the block, and Enter lets go. Escape puts the block back, or rubs out the line if none is held.
+The line can be moved while a block is held by keys or buttons, to hunt for a place where it's fair.
+Unlike in the game, a press puts such a block back, so that a tap never makes an earthquake.
 
 - **A cliff has seven earthquakes at most, and no more than two in a row with the same lean.**
 - **An earthquake is refused unless the cliff would pass every check that a new wild one passes.** The
-  rock goes back, the line stays, the bar says why, and any crack at fault is marked in red.
+  rock goes back, the line stays, the bar says why, and any crack at fault is marked in red. That can
+  be the new crack, if mending the others would leave it looking straight.
 - **Surprise me** adds one fair earthquake, or says within two seconds that it found none. Anything else
   that you do to the rock or the line calls the search off.
 - **Undo** takes back the latest earthquake, and rubs out any line. As in the game, if a block is being
   held away from where it was, Undo only puts that back.
-- **Start again** gives the whole mountain of the cliff that was last open, with no name.
+- **Start again** gives the whole mountain of the cliff that was last open, with no name. It
+  can't be undone.
 - **A name** has up to 30 characters, counted as a reader would, so a flag or a letter with its accents
   is one. Any more are cut off. One that's empty or all spaces shows as "Nameless Crag".
 - **A made cliff is played like any other,** but its stars aren't saved, and once it's mended "Break
@@ -110,6 +115,11 @@ the last at which you slid, undid a slide or lost the third star.
   runs straight from top to bottom, and `5-954` has a position where the trail looks whole.
 - Cliff 9, The Broken Mountain, has a refused crack whose line steps by only 4.4 units, once its latest
   fault has been slid three steps the wrong way. A new wild cliff is held to 8.
+- Surprise me tries earthquakes at random for 1.3 seconds, so it can miss a fair one that's rare.
+- A made cliff's link is checked each time that it's opened, so the checks of fairness can never be made
+  stricter for it without breaking links. The slowest that was found takes about 0.4 seconds to check.
+- A wild cliff's link that's cut short can be another's, as `5-42` is of `5-4242`, and then opens that.
+- A made crack can run so near the edge that its tag is partly out of view on a narrow screen.
 - In about one wild cliff in 150, a tag at its size on the smallest screens can touch a second crack.
 
 ## The rules that it keeps
@@ -160,25 +170,44 @@ About the cliff that's kept, in `rules/attempt.stet`:
   unfinished try, with fewer than 2^62 slides, comes back with the same rock, count, lost star and
   Undo. Saving that snapshot after each move, and finding it again, are only tested.
 
-About links, in `site/src/world`: a cliff's code, such as `5-4242`, reads back as that cliff. Each
-cliff that the player goes on to, including a new wild one, is the one that its code opens. Putting
-that code in the address is only tested.
+About made cliffs, in `world/made.stet` and `play/bench.stet`:
 
-The proofs of the moves stop at `Play`. They're told where the pointer is and which crack is under it.
+- **Every made cliff keeps the workshop's rules, however it arrived.** It has seven earthquakes at
+  most, no three in a row lean the same way, and after each one it passed all the checks of a new wild
+  cliff. An earthquake, a link's cliff or a draft is refused just when it would break those rules.
+  Which reason is given, and which crack is marked, are only tested.
+- **It can be mended in par.** One slide for each fault, latest first, is always allowed, and earns
+  three stars.
+- **A refused earthquake changes nothing, and Undo takes back just the latest.** The mountain, the other
+  earthquakes and the name stay exactly as they were, and a refusal leaves the line too.
+- **Letting go makes the earthquake that was held, unless it's refused.** A press that stays within 8
+  pixels makes none, and nor does Escape, moving the line or holding a block.
+
+About links, in `site/src/world`:
+
+- **A cliff's code, such as `5-4242`, reads back as that cliff.** For a made cliff that's its mountain,
+  its earthquakes in order, and its name. Each cliff that the player goes on to, including a new wild
+  one, is the one that its code opens. Putting that code in the address or on the clipboard is only
+  tested.
+- **A made cliff's code that's cut short opens no cliff at all.** That a mistyped one doesn't, and what
+  the page then shows, are only tested.
+
+The proofs of the moves stop at `Play` and `Bench`. They're told where the pointer is and which crack is under it.
 Once it has gone more than 8 pixels, they take as given how many steps a block has been pulled and
 whether the press was a tap. Working those out is only tested, and so are the handlers that call
-`Play`, and Restart, which replaces it. No proof says that a call won't panic, or that the search for
+them, and Restart and Start again, which replace them. No proof says that a call won't panic, or that the search for
 a wild cliff ends.
 
 ### Checked on every call
 
-**A wild cliff is fair to the eye.** In every position that can be reached, a crack that's refused
+**A wild or a made cliff is fair to the eye.** In every position that can be reached, a crack that's refused
 shows a jog at least 8 units wide, in a section that's 1,000 across, and an unsolved cliff has a break
 in its trail that's in view. When the player asks for a new cliff, that break is at least 8 wide too,
 and each long, straight stretch of a refused crack that's unmended ends on another crack.
-It's proved that a cliff has passed these checks, and only tested that they're the right checks.
+A made cliff is held to all of that. It's proved that a cliff has passed these checks, and only tested
+that they're the right checks.
 
-A link isn't held to those last two checks, since links that were shared before them have to keep
+A wild cliff's link isn't held to those last two checks, since links that were shared before them have to keep
 their cliffs. About one seed in a thousand has a position whose break is fainter, though the bar still
 counts it. The check of stretches fails hardly any seed with two faults and about a third with seven,
 mostly in positions that only a wrong slide leads to.
@@ -186,20 +215,26 @@ mostly in positions that only a wrong slide leads to.
 ### Only tested
 
 - **That the checks of fairness are right, and that the charted cliffs are fair.** A slow model that
-  moves one grain at a time judges every position of the nine charted cliffs and of 120 wild ones.
-  Each condition also has a cliff that fails it. The model takes a stretch as straight if its steps
+  moves one grain at a time judges every position of the nine charted cliffs, 120 wild ones and 60
+  made ones. Each condition also has a cliff that fails it. The model takes a stretch as straight if its steps
   are under 4 wide, where a new wild cliff is held to 8.
 - **A crack can be pressed along either of its faces, and its tag is clear of the others.** The model
   checks that after each right slide, in the charted cliffs, and the tags in 72 wild ones too.
 - **A link keeps opening the same cliff.** The faults behind 300 links are pinned, and the land of 50.
   One link is also mended in the page by fixed keys. A change to `wild.stet`, `is_fair` or
-  `land.stet` that fails those tests has altered cliffs that people have shared.
+  `land.stet` that fails those tests has altered cliffs that people have shared. One made cliff's link
+  is pinned too.
 - **The picture agrees with the rules.** The shapes that are drawn are compared with a slow model, and
   page tests read pixels back: the footprints of all nine mended cliffs, the layers on both sides of
   each crack in five of them, and the layers of one that's still broken. A block is drawn between
   steps while it's moving.
 - **Which cliff is kept, when it's dropped, and each way that it comes back,** along with damaged
   saves, full storage and several tabs.
+- **Keeping the draft,** through reloads, damage, full storage and several tabs, and that the workshop
+  leaves the unfinished cliff and the stars alone.
+- **The workshop's page:** drawing, snapping, moving and turning the line, the verdict while a block is
+  held, Surprise me, names, and copying or showing a link. Tests run on a simulated clock, so Surprise
+  me's two seconds were also timed by hand, with the processor slowed to a quarter.
 - **A tap's room and a finger's reach,** in windows from 320 to 1,600 wide, that a finger can slide one
   step in the narrowest, and that a block stays under a pointer however slowly it's dragged.
 - Dragging, the keys, that the right mouse button does nothing, the saved stars, the replay, that
@@ -212,13 +247,13 @@ Nothing tests which tag pointing lights, or how the game sounds, and nobody has 
 | In `site/src` | |
 |-|-|
 | `rules/` | Faults, slides, stars and snapshots. `grains.stet` says what they mean, and `laws.stet` and `jogs.stet` prove it |
-| `world/` | The land, the shards that faults cut it into, and the charted and wild cliffs |
-| `play/` | What presses, drags and nudges do, as plain values |
+| `world/` | The land, the shards that faults cut it into, the charted, wild and made cliffs, and their links |
+| `play/` | What presses, drags and nudges do, as plain values: `play.stet` in the game, and `bench.stet` in the workshop |
 | `history/` | The replay's script, and how the creatures are built and walk |
 | `paint/` | Everything that's drawn on the canvas |
-| the rest | The page's state and views, starting from `app.stet` |
+| the rest | The page's state and views, starting from `app.stet`. The state is in `game.stet` and `workshop.stet` |
 
-The page uses Stet's look, icons, dialogs, shortcuts and tooltips. It leaves out extra/gestures
-and extra/zoomable, since the whole section always fits and a drag moves rock and not the view. It
-leaves out toasts, since each remark stays in the bar until the next move. It leaves out extra/undo,
+The page uses Stet's look, icons, dialogs, shortcuts, toasts and tooltips. It leaves out extra/gestures
+and extra/zoomable, since the whole section always fits and a drag moves rock and not the view. Its
+only toast is for a copied link, since other remarks stay in the bar until the next move. It leaves out extra/undo,
 since there's no Redo, and a claim can't see into its history to say what Undo will bring back.
