@@ -174,12 +174,13 @@ About made cliffs, in `world/made.stet` and `play/bench.stet`:
 
 - **Every made cliff keeps the workshop's rules, however it arrived.** It has seven earthquakes at
   most, no three in a row lean the same way, and after each one it passed all the checks of a new wild
-  cliff. An earthquake, a link's cliff or a draft is refused just when it would break those rules.
-  Which reason is given, and which crack is marked, are only tested.
+  cliff. An earthquake is refused just when it would break those rules, and so is a link that can be
+  read and has an earthquake. Which reason is given, and which crack is marked, are only tested.
 - **It can be mended in par.** One slide for each fault, latest first, is always allowed, and earns
   three stars.
 - **A refused earthquake changes nothing, and Undo takes back just the latest.** The mountain, the other
-  earthquakes and the name stay exactly as they were, and a refusal leaves the line too.
+  earthquakes and the name stay exactly as they were, and a refusal leaves the line too. If a block is
+  being held away from where it was, Undo takes back none.
 - **Letting go makes the earthquake that was held, unless it's refused.** A press that stays within 8
   pixels makes none, and nor does Escape, moving the line or holding a block.
 
@@ -192,32 +193,32 @@ About links, in `site/src/world`:
 - **A made cliff's code that's cut short opens no cliff at all.** That a mistyped one doesn't, and what
   the page then shows, are only tested.
 
-The proofs of the moves stop at `Play` and `Bench`. They're told where the pointer is and which crack is under it.
-Once it has gone more than 8 pixels, they take as given how many steps a block has been pulled and
-whether the press was a tap. Working those out is only tested, and so are the handlers that call
-them, and Restart and Start again, which replace them. No proof says that a call won't panic, or that the search for
-a wild cliff ends.
+The proofs of the moves stop at `Play` and `Bench`. They're told where the pointer is and which crack
+is under it. Once it has gone more than 8 pixels, they take as given how many steps a block has been
+pulled and whether the press was a tap. Working those out is only tested, and so are the handlers that
+call them, and Restart and Start again, which replace them. No proof says that a call won't panic, or
+that the search for a wild cliff ends.
 
 ### Checked on every call
 
-**A wild or a made cliff is fair to the eye.** In every position that can be reached, a crack that's refused
-shows a jog at least 8 units wide, in a section that's 1,000 across, and an unsolved cliff has a break
-in its trail that's in view. When the player asks for a new cliff, that break is at least 8 wide too,
-and each long, straight stretch of a refused crack that's unmended ends on another crack.
-A made cliff is held to all of that. It's proved that a cliff has passed these checks, and only tested
+**A wild or a made cliff is fair to the eye.** In every position that can be reached, a crack that's
+refused shows a jog at least 8 units wide, in a section that's 1,000 across, and an unsolved cliff has
+a break in its trail that's in view. When the player asks for a new cliff, that break is at least 8
+wide too, and each long, straight stretch of a refused crack that's unmended ends on another crack. A
+made cliff is held to all of that. It's proved that a cliff has passed these checks, and only tested
 that they're the right checks.
 
-A wild cliff's link isn't held to those last two checks, since links that were shared before them have to keep
-their cliffs. About one seed in a thousand has a position whose break is fainter, though the bar still
-counts it. The check of stretches fails hardly any seed with two faults and about a third with seven,
-mostly in positions that only a wrong slide leads to.
+A wild cliff's link isn't held to those last two checks, since links that were shared before them have
+to keep their cliffs. About one seed in a thousand has a position whose break is fainter, though the
+bar still counts it. The check of stretches fails hardly any seed with two faults and about a third
+with seven, mostly in positions that only a wrong slide leads to.
 
 ### Only tested
 
 - **That the checks of fairness are right, and that the charted cliffs are fair.** A slow model that
   moves one grain at a time judges every position of the nine charted cliffs, 120 wild ones and 60
-  made ones. Each condition also has a cliff that fails it. The model takes a stretch as straight if its steps
-  are under 4 wide, where a new wild cliff is held to 8.
+  made ones. Each condition also has a cliff that fails it. The model takes a stretch as straight if
+  its steps are under 4 wide, where a new wild cliff is held to 8.
 - **A crack can be pressed along either of its faces, and its tag is clear of the others.** The model
   checks that after each right slide, in the charted cliffs, and the tags in 72 wild ones too.
 - **A link keeps opening the same cliff.** The faults behind 300 links are pinned, and the land of 50.
@@ -255,5 +256,6 @@ Nothing tests which tag pointing lights, or how the game sounds, and nobody has 
 
 The page uses Stet's look, icons, dialogs, shortcuts, toasts and tooltips. It leaves out extra/gestures
 and extra/zoomable, since the whole section always fits and a drag moves rock and not the view. Its
-only toast is for a copied link, since other remarks stay in the bar until the next move. It leaves out extra/undo,
-since there's no Redo, and a claim can't see into its history to say what Undo will bring back.
+only toast is for a copied link, since other remarks stay in the bar until the next move. It leaves
+out extra/undo, since there's no Redo, and a claim can't see into its history to say what Undo will
+bring back.

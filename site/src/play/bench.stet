@@ -138,7 +138,11 @@ pub fn Bench.drag(edit self, pointer: Int, contact: Contact) {
 }
 
 pub fn Bench.release(edit self, pointer: Int) {
-  claim if old @held_quake() is none or old @pointer() != pointer {
+  claim if old @pointer() == pointer
+      and old @held_quake() is some(quake)
+      and old @draft.refusal(quake) is none {
+    @draft.plan == Plan { ..old @draft.plan, quakes: old @draft.plan.quakes + [quake] }
+  } else {
     @draft == old @draft and @line == old @line
   }
 
@@ -223,7 +227,11 @@ pub fn Bench.undo(edit self) {
   @news = :undone
 }
 
-pub fn Bench.rename(edit self, take name: Name) { @draft.rename(name) }
+pub fn Bench.rename(edit self, take name: Name) {
+  claim @draft.plan == Plan { ..old @draft.plan, name }
+
+  @draft.rename(name)
+}
 
 // A press that never gets more than 8 pixels from where it went down makes no earthquake, and
 // leaves the line as it was. This function is only here for its claim.
