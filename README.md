@@ -13,6 +13,13 @@ been tried in Chromium.
     stet test                        # runs the tests, many of them in Chromium
     stet release                     # writes the site to site/dist
 
+## An open question
+
+**What should Change mountain do where the draft wouldn't be fair?** Its ticket says that choosing a
+mountain moves the draft there, with all of its earthquakes. But fairness depends on the mountain's
+outline and trail, and about one move in 13 of a draft with five to seven earthquakes fails the checks.
+Every made cliff has to be fair, and no earthquake may be dropped or moved, so such a move is refused.
+
 ## How to play
 
 1. Find the crack that runs straight across the cliff. The older ones have jogs in them.
@@ -43,7 +50,8 @@ at goes back to it as it was, unless it's mended.
 
 ### Break your own
 
-The list of cliffs has a workshop, which starts with the mountain of the cliff that you're at, whole.
+The list of cliffs begins with a workshop, which starts with the mountain of the cliff that you're at,
+whole.
 
 1. Draw a line across the rock. It snaps to the nearest of the seven leans. Drag the line to move it,
    or one of its knobs to turn it.
@@ -64,8 +72,17 @@ Unlike in the game, a press puts such a block back, so that a tap never makes an
   that you do to the rock or the line calls the search off.
 - **Undo** takes back the latest earthquake, and rubs out any line. As in the game, if a block is being
   held away from where it was, Undo only puts that back.
-- **Start again** gives the whole mountain of the cliff that was last open, with no name. It
-  can't be undone.
+- **Start again** gives the whole mountain of the cliff that was last open, with no name. It can't be
+  undone, so it asks first if the draft has an earthquake. Saying no, or Escape, keeps the draft.
+- **Change mountain** offers the nine charted mountains, and that of the cliff that was last open if
+  it's another. The draft's own is marked, if it's there. Choosing one gives the draft its outline,
+  scenery, stripes and creature. The name, the earthquakes and the line stay, and a block that's held
+  goes back. Undo doesn't take the change back.
+- **A mountain is refused unless each of the draft's earthquakes would have been accepted there.** The
+  choice stays open, and that mountain's card names the first earthquake that wouldn't. A refusal,
+  closing the choice or choosing the draft's own mountain changes nothing, and leaves a block held.
+- **Opening that choice, or Start again's question, calls off Surprise me,** so that no earthquake is
+  added behind it.
 - **A name** has up to 30 characters, counted as a reader would, so a flag or a letter with its accents
   is one. Any more are cut off. One that's empty or all spaces shows as "Nameless Crag".
 - **A made cliff is played like any other,** but its stars aren't saved, and once it's mended "Break
