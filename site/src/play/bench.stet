@@ -1,12 +1,12 @@
 // What each thing that a maker does comes to: laying a line, pulling a block and letting go.
 import ../rules/fault { Fault }
-import ../world/made { Made, Refusal }
-import ../world/plan { Name, Plan, Quake, Steps, max_steps }
+import ../world/made { Made, Refusal, keeps_the_rules }
+import ../world/plan { Name, Plan, Quake, Steps, Terrain, max_steps }
 import ./grip { Contact, Grip, Hand }
 import ./line { Line, middle_line }
 
 // The last thing that happened, for the page to remark on. Each number is a crack.
-pub type News = opened | adjusted | quaked(Int) | refused(Refusal) | undone | none_found
+pub type News = opened | adjusted | quaked(Int) | refused(Refusal) | undone | none_found | moved
 
 // A pointer that's drawing a line, or is moving or turning the one that it went down on. Like a
 // hand on a block, it does nothing until it has gone too far for a tap.
@@ -25,7 +25,9 @@ pub type Bench {
     grip.crack == @draft.plan.quakes.size and @line?.lean == grip.lean and @stroke is none
   }
   // Only letting go or Surprise me makes an earthquake, and only Undo takes one back.
-  claim every method except [let_go, release, add, undo, rename] { @draft == old @draft }
+  claim every method except [let_go, release, add, undo, rename, change_mountain] {
+    @draft == old @draft
+  }
 
 pub fn Bench.new(take draft: Made) -> Bench { Bench { draft } }
 
@@ -231,6 +233,26 @@ pub fn Bench.rename(edit self, take name: Name) {
   claim @draft.plan == Plan { ..old @draft.plan, name }
 
   @draft.rename(name)
+}
+
+// Returns the crack that wouldn't be fair there, if the change is refused.
+pub fn Bench.change_mountain(edit self, terrain: Terrain) -> Int? {
+  // Whatever comes of it, the maker loses none of their work.
+  claim @draft.plan.quakes == old @draft.plan.quakes and @draft.plan.name == old @draft.plan.name
+  claim @line == old @line
+
+  claim (result is none) == keeps_the_rules(terrain, old @draft.plan.quakes)
+  claim if result is none and terrain != old @draft.plan.terrain {
+    @draft.plan.terrain == terrain and @grip is none
+  } else {
+    identical(self, old self)
+  }
+
+  if terrain == @draft.plan.terrain { return none }
+  if @draft.change_mountain(terrain) is some(crack) { return crack }
+  (@grip, @stroke) = (none, none)
+  @news = :moved
+  none
 }
 
 // A press that never gets more than 8 pixels from where it went down makes no earthquake, and

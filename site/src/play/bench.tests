@@ -1,4 +1,4 @@
-import ../world/made { made_at, quake, seven_quakes, three_quakes }
+import ../world/made { fussy_quakes, made_at, quake, seven_quakes, terrain_at, three_quakes }
 import ../world/vector { Vector }
 
 // Lays an upright line at `x`, and holds the block on its right some steps down.
@@ -56,6 +56,22 @@ test "no line can be laid on a cliff that has seven earthquakes" {
   var bench = Bench(made_at(1, seven_quakes))
   if each(false, true) { bench.adjust(10, 0) } else { bench.nudge(1) }
   expect bench.line is none and bench.news == :refused(:full)
+}
+
+test "changing the mountain puts the block back and leaves the line, and Undo doesn't reverse it" {
+  var bench = holding(three_quakes[..2], 600, 2)
+  expect bench.change_mountain(terrain_at(4)) is none
+  expect bench.draft == made_at(4, three_quakes[..2])
+  expect bench.grip is none and bench.line == Line { x: 600, lean: :upright }
+  bench.undo()
+  expect bench.draft == made_at(4, three_quakes[..1])
+}
+
+test "the draft's own mountain, or one that's refused, leaves even a held block as it was" {
+  (chapter, unfair) = each<(Int, Int?)>((2, none), (4, 1))
+  var bench = holding(fussy_quakes, 600, 2)
+  expect bench.change_mountain(terrain_at(chapter)) == unfair
+  expect bench == holding(fussy_quakes, 600, 2)
 }
 
 // These tests have a pixel for each of the section's units, and a pointer that reaches 20.

@@ -133,7 +133,7 @@ test "no wild cliff that's dealt misleads the eye" {
 }
 
 // A cliff as a maker might leave it, who likes the edges, parallel cracks and single steps.
-fn made_site(seed: Int) -> Site {
+fn made_cliff(seed: Int) -> Made {
   var rng = random.new(seed), made = Made(Terrain.of(charted[seed % charted.size]))
   for _ in 0..40 {
     quake = random_quake(edit rng)
@@ -148,13 +148,22 @@ fn made_site(seed: Int) -> Site {
     })
   }
 
-  made.plan.site()
+  made
 }
 
 test "no cliff that the workshop accepts misleads the eye" {
   set_time_limit(240s)
   batch = each(0..6)
-  for i in 0..10 { expect flaws(made_site(batch * 10 + i)) == [] }
+  for i in 0..10 { expect flaws(made_cliff(batch * 10 + i).plan.site()) == [] }
+}
+
+test "no cliff misleads the eye once it has changed its mountain" {
+  set_time_limit(240s)
+  var made = made_cliff(each(0..4))
+  for site in charted {
+    _ = made.change_mountain(Terrain.of(site))
+    expect flaws(made.plan.site()) == []
+  }
 }
 
 test "a seed whose trail can have too faint a break is passed over" {

@@ -1,5 +1,5 @@
-// A cliff that's made in the workshop. There's no way to get one but an earthquake at a time, so it
-// keeps the workshop's rules whether it's a draft or has come by a link.
+// A cliff that's made in the workshop. Its earthquakes are always checked one at a time, so it
+// keeps the workshop's rules whether it's a draft, has changed its mountain or has come by a link.
 import ../rules/attempt { Attempt }
 import ../rules/fault { Lean }
 import ./fairness { Flaw, find_flaw, has_plain_breaks, has_plain_jogs, is_fair }
@@ -95,6 +95,31 @@ pub fn Made.rename(edit self, take name: Name) {
   claim @plan == Plan { ..old @plan, name }
 
   @plan.name = name
+}
+
+// What's fair depends on the outline and the trail. If an earthquake would have been refused on
+// the other mountain, the cliff stays where it is, and this returns the first such one's crack.
+pub fn Made.change_mountain(edit self, terrain: Terrain) -> Int? {
+  spec quakes = old @plan.quakes
+  claim (result is none) == keeps_the_rules(terrain, quakes)
+  claim if result is some(crack) {
+    identical(self, old self)
+      and 0 <= crack < quakes.size
+      and keeps_the_rules(terrain, quakes[..crack])
+      and not keeps_the_rules(terrain, quakes[..crack + 1])
+  } else {
+    @plan == Plan { ..old @plan, terrain }
+  }
+
+  var moved = Made(terrain)
+  for crack, quake in @plan.quakes {
+    invariant moved.plan.terrain == terrain and moved.plan.quakes == quakes[..crack]
+
+    if moved.add(quake) is not none { return crack }
+  }
+
+  @plan.terrain = terrain
+  none
 }
 
 // The site that's played is the one that was checked, but for what's written about it.

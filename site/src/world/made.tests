@@ -3,8 +3,10 @@ import ./plan { Steps }
 
 pub fn quake(x: Int, lean: Lean, steps: Steps) -> Quake { Quake { x, lean, steps } }
 
+pub fn terrain_at(chapter: Int) -> Terrain { Terrain.of(charted[chapter - 1]) }
+
 pub fn plan_at(chapter: Int, quakes: [Quake], name: Str = "") -> Plan {
-  Plan { terrain: Terrain.of(charted[chapter - 1]), quakes, name }
+  Plan { terrain: terrain_at(chapter), quakes, name }
 }
 
 pub fn made_at(chapter: Int, quakes: [Quake], name: Str = "") -> Made {
@@ -26,6 +28,9 @@ pub const seven_quakes: List<Quake> = [
   quake(350, :upright, 3),
   quake(300, :steep_right, 3),
 ]
+
+// These are fair at Crossbones Cove and Thunder Gap, but the second isn't at Giant's Stair.
+pub const fussy_quakes: List<Quake> = [quake(380, :left, 3), quake(430, :left, -1)]
 
 test "two earthquakes make the second cliff again, and two undos make it whole" {
   var made = made_at(2, three_quakes[..2])
@@ -83,4 +88,31 @@ test "any earthquakes at all are made or refused, and Undo goes back through the
     made.undo()
     expect made == earlier
   }
+}
+
+test "a cliff takes its earthquakes and its name to another mountain" {
+  chapter = each(1..=9)
+  var made = made_at(1, seven_quakes, name: "Mine")
+  expect made.change_mountain(terrain_at(chapter)) is none
+  expect made.plan == plan_at(chapter, seven_quakes, name: "Mine")
+}
+
+test "a mountain on which an earthquake would be unfair is refused, until that one is undone" {
+  var made = made_at(2, fussy_quakes, name: "Mine")
+  expect made.change_mountain(terrain_at(4)) == 1
+  expect made.plan == plan_at(2, fussy_quakes, name: "Mine")
+  made.undo()
+  expect made.change_mountain(terrain_at(4)) is none
+}
+
+test "a cliff changes its mountain just when its link would open there" (
+  from: Terrain,
+  to: Terrain,
+  tries: [(u8, Lean, Steps); 8],
+) {
+  var made = Made(from)
+  for (place, lean, steps) in tries { _ = made.add(quake(Int(place) * 4, lean, steps)) }
+  (before, linked) = (copy made, Made.of(Plan { ..made.plan, terrain: to }))
+  expect (made.change_mountain(to) is none) == (linked is not none)
+  expect made == (linked else before)
 }
