@@ -1,17 +1,12 @@
 // The dialog in which to choose a cliff.
-import browser
 import icons { Icon }
 import widgets/dialog
+import ./cards { Card, Cards }
 import ./game
-import ./paint/camera { Camera }
-import ./paint/cracks { Look }
-import ./paint/picture { Picture }
-import ./paint/plates { Plates }
 import ./progress
 import ./stars { StarRow }
 import ./workshop
 import ./world/charted { charted }
-import ./world/mountain { Mountain }
 import ./world/place { Chapter }
 import ./world/wild { FaultCount }
 
@@ -27,19 +22,17 @@ pub view Atlas(on.close) {
         <Icon name={icons.x}/>
       </button>
     </header>
-    <ol>
+    <Cards>
       for chapter in progress.chapters {
-        <li>
-          <Card
-            chapter={chapter}
-            on.choose={
-              game.go_to(:charted(chapter))
-              on.close()
-            }
-          />
-        </li>
+        <ChapterCard
+          chapter={chapter}
+          on.choose={
+            game.go_to(:charted(chapter))
+            on.close()
+          }
+        />
       }
-    </ol>
+    </Cards>
     <section>
       <hgroup>
         <h3>"A wild cliff"</h3><p>"It's new each time, and its link can be shared."</p>
@@ -86,40 +79,20 @@ pub view Atlas(on.close) {
   </dialog.Dialog>
 }
 
-view Card(chapter: Chapter, on.choose) {
+// A cliff that's been mended is shown whole.
+view ChapterCard(chapter: Chapter, on.choose) {
   live site = charted[chapter - 1]
   live stars = progress.stars_at(chapter)
 
-  <button
-    class="plain"
+  <Card
+    site={@site}
+    is_whole={@stars > 0}
+    turn={chapter}
     aria-label="{@site.name}, {@stars} of 3 stars"
     aria-current={if game.place == :charted(chapter) and not game.is_in_workshop { "true" }}
     on.click={on.choose()}
   >
-    <canvas
-      key={@stars > 0}
-      width="460"
-      height="250"
-      on.mount={await paint_thumbnail(element, chapter)}
-    ></canvas>
-    <b>{@site.name}</b>
     <small>{@site.faults.size.with_noun("fault", "faults")}</small>
     <StarRow stars={@stars}/>
-  </button>
-}
-
-// A cliff that's been mended is shown whole.
-fn paint_thumbnail(canvas: HTMLCanvasElement, chapter: Chapter) {
-  // They take turns, so that the dialog opens at once.
-  await sleep(20ms * chapter)
-  pen = canvas.get_context("2d") else return
-  camera = Camera { width: F64(canvas.width), height: F64(canvas.height) }
-  mountain = Mountain(charted[chapter - 1])
-  is_mended = progress.stars_at(chapter) > 0
-  picture = Picture {
-    slips: mountain.site.faults.map(fault => if is_mended { 0.0 } else { F64(fault.throw) }),
-    looks: mountain.site.faults.map(_ => if is_mended { Look.unseen } else { Look.plain }),
-  }
-
-  picture.paint(pen, camera, mountain, Plates(mountain, camera))
+  </Card>
 }
