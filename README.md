@@ -79,8 +79,8 @@ Unlike in the game, a press puts such a block back, so that a tap never makes an
   scenery, stripes and creature. The name, the earthquakes and the line stay, and a block that's held
   goes back. Undo doesn't take the change back.
 - **A mountain is refused unless each of the draft's earthquakes would have been accepted there.** The
-  choice stays open, and that mountain's card names the first earthquake that wouldn't. A refusal,
-  closing the choice or choosing the draft's own mountain changes nothing, and leaves a block held.
+  choice stays open, and names the first earthquake that wouldn't. A refusal, closing the choice or
+  choosing the draft's own mountain changes nothing, and leaves a block held.
 - **Opening that choice, or Start again's question, calls off Surprise me,** so that no earthquake is
   added behind it.
 - **A name** has up to 30 characters, counted as a reader would, so a flag or a letter with its accents

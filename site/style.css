@@ -109,7 +109,10 @@ canvas.held { cursor: grabbing }
 dialog { background: #271820; color: var(--paper) }
 dialog h2 { font: 700 1.5rem var(--font-heading) }
 dialog.help, dialog.uncopied { width: min(34rem, 100vw - 1.5rem); max-width: none }
-dialog.atlas { width: min(46rem, 100vw - 1.5rem); max-width: none }
+dialog.atlas, dialog.mountains { width: min(46rem, 100vw - 1.5rem); max-width: none }
+
+/* A card that takes the focus is scrolled clear of a refusal. */
+dialog.mountains { scroll-padding-bottom: 7rem }
 
 /* A toast goes under the menu, where it covers no tools. */
 .toasts { --toasts-inset: 3.75rem 1rem auto auto }
@@ -192,4 +195,15 @@ dialog.atlas { width: min(46rem, 100vw - 1.5rem); max-width: none }
 
 @media (max-width: 560px) and (max-height: 520px) {
   .workbar { height: 8.25rem }
+}
+
+/* Change mountain keeps its words, under the menu if need be, unless they would hide the rock. */
+@media (min-width: 561px), (min-height: 441px) {
+  nav .change span { position: static; width: auto; height: auto; clip-path: none }
+}
+
+@media (max-width: 560px) and (min-height: 441px) {
+  .game nav { position: relative }
+  nav .change { position: absolute; top: calc(100% + 0.75rem); right: 0 }
+  .game:has(.change) .toasts { --toasts-inset: 6.5rem 1rem auto auto }
 }

@@ -6,6 +6,7 @@ import ./epilogue { Epilogue }
 import ./game
 import ./help { Help }
 import ./keys
+import ./mountains { Mountains }
 import ./naming { NameField }
 import ./sharing { BrowserCopier, Copier, CopyLink, CopyNotices }
 import ./sound
@@ -15,7 +16,7 @@ import ./workbar { Workbar }
 
 with Copier = BrowserCopier {}
 
-type Sheet = atlas | help
+type Sheet = atlas | help | mountains
 
 var open_sheet: Sheet? = none
 
@@ -51,6 +52,7 @@ view Page() {
     }
     if @open_sheet == :atlas { <Atlas on.close={@open_sheet = none}/> }
     if @open_sheet == :help { <Help on.close={@open_sheet = none}/> }
+    if @open_sheet == :mountains { <Mountains on.close={@open_sheet = none}/> }
     <CopyNotices/>
     <tooltips.Tooltips/>
   </main>
@@ -61,7 +63,13 @@ view Menu() {
     <button on.click={@open_sheet = :atlas}>
       <Icon name={icons.mountain}/><span>"Cliffs"</span>
     </button>
-    if not game.is_in_workshop { <CopyLink place={game.place}/> }
+    if game.is_in_workshop {
+      <button class="change" on.click={@open_sheet = :mountains}>
+        <Icon name={icons.images}/><span>"Change mountain"</span>
+      </button>
+    } else {
+      <CopyLink place={game.place}/>
+    }
     <button
       class="icon"
       aria-label={if sound.is_muted { "Turn sound on" } else { "Turn sound off" }}

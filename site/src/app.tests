@@ -235,6 +235,7 @@ test "the help explains the workshop, and puts that first when you're there" {
   tab = open_game()
   tab.click("How to play")
   expect tab.texts(css("dialog h3")) == ["Break your own"]
+  expect tab.has_text(css("dialog"), "Change mountain, at the top, moves your earthquakes")
   tab.click("Workshop keys")
   expect tab.is_visible("Turn it clockwise")
   tab.click("Close")

@@ -12,6 +12,7 @@ ol {
 li { margin: 0 }
 
 li button {
+  position: relative;
   display: grid;
   grid-template-columns: 1fr auto;
   align-items: center;
@@ -29,6 +30,6 @@ li button {
 li button:hover { background: rgb(255 255 255 / 0.13) }
 li button[aria-current] { box-shadow: 0 0 0 2px var(--gold) }
 canvas { grid-column: 1 / -1; align-self: start; width: 100%; height: auto }
-b { grid-column: 1 / -1; padding: 0.35rem 0.6rem 0; font-size: 0.9rem; line-height: 1.25 }
+b { grid-column: 1 / -1; padding: 0.35rem 0.6rem 0; font-size: 0.9rem; line-height: 1.25; overflow-wrap: anywhere }
 li button :global(.stars) { padding-right: 0.6rem; font-size: 0.8rem }
 li button :global(small) { padding: 0.1rem 0.6rem 0.35rem; color: var(--faded) }

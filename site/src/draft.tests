@@ -1,19 +1,13 @@
 import test_tabs { BrowserTab, css, open_blank_tab }
 import ./helpers {
-  enter_workshop, link_to, open_game, open_workshop, remark, rock, score, shake, site_name, slide,
-  stars,
+  enter_workshop, kept_draft, link_to, name_field, open_game, open_workshop, remark, rock, score,
+  shake, site_name, slide, stars,
 }
 import ./world/made { plan_at, quake, three_quakes }
-import ./world/plan { Plan }
 
 with test_tabs
 
-const field = "The cliff's name"
 const odd_name = "Zoë's <b> & 山 #1?"
-
-fn kept(tab: BrowserTab) -> Plan? {
-  read_plan((try tab.stored(:local, "draft")).replace(`"`, ""))
-}
 
 fn choose(tab: BrowserTab, name: Str) {
   tab.click("Cliffs")
@@ -26,38 +20,38 @@ test "a reload keeps the earthquakes and the name, and Undo then takes back only
   shake(tab, three_quakes[..2])
   two = rock(tab)
   shake(tab, three_quakes[2..])
-  tab.type(field, odd_name)
+  tab.type(name_field, odd_name)
   three = rock(tab)
   tab.reload()
   expect score(tab) == ["3 of 7 earthquakes"]
-    and tab.value(field) == odd_name
+    and tab.value(name_field) == odd_name
     and rock(tab) == three
   tab.click("Undo")
-  expect rock(tab) == two and kept(tab) == plan_at(2, three_quakes[..2], name: odd_name)
+  expect rock(tab) == two and kept_draft(tab) == plan_at(2, three_quakes[..2], name: odd_name)
 }
 
 test "entering goes back to a draft that has an earthquake, and Start again takes the last cliff's" {
   set_time_limit(120s)
   tab = open_workshop(2)
   shake(tab, three_quakes[..1])
-  tab.type(field, "Mine")
+  tab.type(name_field, "Mine")
   choose(tab, "Three Widows")
   enter_workshop(tab)
-  expect remark(tab) == "Here's your draft, as you left it." and tab.value(field) == "Mine"
-  expect kept(tab) == plan_at(2, three_quakes[..1], name: "Mine")
+  expect remark(tab) == "Here's your draft, as you left it." and tab.value(name_field) == "Mine"
+  expect kept_draft(tab) == plan_at(2, three_quakes[..1], name: "Mine")
   if each(false, true) { tab.reload() }
   tab.click("Start again")
-  expect kept(tab) == plan_at(3, []) and tab.value(field) == ""
+  expect kept_draft(tab) == plan_at(3, []) and tab.value(name_field) == ""
 }
 
 test "a draft with no earthquake outlasts a reload, but gives way to the cliff that you enter from" {
   tab = open_workshop(2)
-  tab.type(field, "Mine")
+  tab.type(name_field, "Mine")
   tab.reload()
-  expect score(tab) == ["0 of 7 earthquakes"] and tab.value(field) == "Mine"
+  expect score(tab) == ["0 of 7 earthquakes"] and tab.value(name_field) == "Mine"
   choose(tab, "Three Widows")
   enter_workshop(tab)
-  expect kept(tab) == plan_at(3, []) and tab.value(field) == ""
+  expect kept_draft(tab) == plan_at(3, []) and tab.value(name_field) == ""
 }
 
 test "a draft that's damaged, or that the workshop would have refused, is ignored" {
@@ -82,7 +76,7 @@ test "the workshop touches neither a made cliff that's unfinished, nor the star 
   tab.press("b")
   enter_workshop(tab)
   shake(tab, three_quakes[..1])
-  expect kept(tab) == plan_at(2, three_quakes[..1])
+  expect kept_draft(tab) == plan_at(2, three_quakes[..1])
   tab.click("Undo")
   tab.visit("/")
   expect site_name(tab) == odd_name and tab.is_visible("Crack C, mended")
@@ -96,9 +90,9 @@ test "two tabs in the workshop take turns at the one draft" {
   (first, second) = (open_workshop(2), open_workshop(2))
   shake(first, three_quakes[..1])
   shake(second, three_quakes[1..2])
-  first.type(field, "Ours")
-  expect second.value(field) == "Ours" and score(first) == ["2 of 7 earthquakes"]
-  expect kept(second) == plan_at(2, three_quakes[..2], name: "Ours")
+  first.type(name_field, "Ours")
+  expect second.value(name_field) == "Ours" and score(first) == ["2 of 7 earthquakes"]
+  expect kept_draft(second) == plan_at(2, three_quakes[..2], name: "Ours")
 }
 
 test "if the browser can't save the draft, the bar says so and work goes on" {
@@ -113,15 +107,16 @@ test "if the browser can't save the draft, the bar says so and work goes on" {
   expect score(tab) == ["1 of 7 earthquakes", "Not saved"]
   tab.set_storage_full(false)
   shake(tab, three_quakes[1..2])
-  expect score(tab) == ["2 of 7 earthquakes"] and kept(tab) == plan_at(2, three_quakes[..2])
+  expect score(tab) == ["2 of 7 earthquakes"] and kept_draft(tab) == plan_at(2, three_quakes[..2])
 }
 
 test "a name is cut off after 30 characters" {
   tab = open_workshop(1)
   for character in ["a", "𠮷", "👩‍👩‍👧"] {
     for count in [30, 31, 40] {
-      tab.type(field, character.repeat(count))
-      expect tab.value(field) == character.repeat(30) and kept(tab)?.name == character.repeat(30)
+      tab.type(name_field, character.repeat(count))
+      expect tab.value(name_field) == character.repeat(30)
+        and kept_draft(tab)?.name == character.repeat(30)
     }
   }
 }
@@ -132,8 +127,8 @@ test "typing a name sets off no shortcuts" {
   for key in ["left", "down"] { tab.press(key) }
   before = (remark(tab), score(tab))
   for key in ["q", "e", "h", "a", "left", "shift+left", "up", "escape", "ctrl+z"] {
-    tab.press_in(field, key)
-    expect (remark(tab), score(tab)) == before and tab.is_focused(field)
+    tab.press_in(name_field, key)
+    expect (remark(tab), score(tab)) == before and tab.is_focused(name_field)
   }
 
   tab.press("enter")
@@ -152,10 +147,10 @@ test "a bad link doesn't open the workshop" {
 
 test "an input method can go past 30 characters, until it has finished spelling one" {
   tab = open_workshop(1)
-  tab.fire_event(field, "compositionstart")
-  tab.type(field, "山".repeat(29) + "shan")
-  expect tab.value(field) == "山".repeat(29) + "shan"
-  tab.type(field, "山".repeat(31))
-  tab.fire_event(field, "compositionend")
-  expect tab.value(field) == "山".repeat(30)
+  tab.fire_event(name_field, "compositionstart")
+  tab.type(name_field, "山".repeat(29) + "shan")
+  expect tab.value(name_field) == "山".repeat(29) + "shan"
+  tab.type(name_field, "山".repeat(31))
+  tab.fire_event(name_field, "compositionend")
+  expect tab.value(name_field) == "山".repeat(30)
 }

@@ -73,6 +73,10 @@ view Breaking() {
       "You can make seven earthquakes, and two in a row can lean the same way. One that could mislead "
       "a player is refused. Fair places get scarce, so try Surprise me if you're stuck."
     </p>
+    <p>
+      <b>"Change mountain"</b>
+      ", at the top, moves your earthquakes to another mountain, if they're still fair there."
+    </p>
     <details>
       <summary>"Workshop keys"</summary>
       <p>"Press an arrow key to lay a line, and Enter to let go."</p>

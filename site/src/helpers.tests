@@ -2,7 +2,8 @@
 import test_tabs { BoundingBox, BrowserTab, TestColor, css, open_tab, wait }
 import ./play/tags { lettering }
 import ./rules/fault { Lean }
-import ./world/link { write_plan }
+import ./world/link { read_plan, write_plan }
+import ./world/made { three_quakes }
 import ./world/mountain { Mountain }
 import ./world/plan { Plan, Quake }
 import ./world/site { Site }
@@ -144,4 +145,32 @@ pub fn shake(tab: BrowserTab, quakes: [Quake]) {
 pub fn rock(tab: BrowserTab) -> List<TestColor> {
   wait(3s)
   [150.0, 440.0, 850.0].flat_map(x => column(tab, x, 330.0))
+}
+
+pub const name_field = "The cliff's name"
+
+pub fn kept_draft(tab: BrowserTab) -> Plan? {
+  read_plan((try tab.stored(:local, "draft")).replace(`"`, ""))
+}
+
+// The link that's on the clipboard, without its site.
+pub fn copied_address(tab: BrowserTab) -> Text {
+  link = tab.copied() else panic("nothing was copied")
+  (site, some(rest)) = link.cut_text("/?") else panic("it names no cliff")
+  expect site.starts_with("http")
+  "/?{rest}"
+}
+
+pub fn change_mountain(tab: BrowserTab, name: Str) {
+  tab.click("Change mountain")
+  tab.click(name)
+}
+
+// Three earthquakes that were made at Crossbones Cove, named, and moved to Giant's Stair.
+pub fn open_moved_draft() -> BrowserTab {
+  tab = open_workshop(2)
+  shake(tab, three_quakes)
+  tab.type(name_field, "Zoë's Drop")
+  change_mountain(tab, "Giant's Stair")
+  tab
 }

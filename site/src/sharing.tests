@@ -1,18 +1,11 @@
-import test_tabs { BrowserTab, css, open_blank_tab, wait }
+import test_tabs { css, open_blank_tab, wait }
 import ./helpers {
-  enter_workshop, link_to, open_game, open_workshop, remark, score, shake, site_name, slide, stars,
+  copied_address, enter_workshop, link_to, open_game, open_workshop, remark, score, shake,
+  site_name, slide, stars,
 }
 import ./world/made { plan_at, three_quakes }
 
 with test_tabs
-
-// The link that's on the clipboard, without its site.
-fn copied_address(tab: BrowserTab) -> Text {
-  link = tab.copied() else panic("nothing was copied")
-  (site, some(rest)) = link.cut_text("/?") else panic("it names no cliff")
-  expect site.starts_with("http")
-  "/?{rest}"
-}
 
 test "a draft can be played or copied once it has an earthquake" {
   tab = open_workshop(2)

@@ -101,6 +101,7 @@ fn describe_bench() -> Text {
       "That's the seventh and last earthquake. Play it, or copy its link."
     :quaked(crack) => "That's earthquake {crack + 1}. Draw another line, or play it."
     :undone => "That earthquake is undone."
+    :moved if not bench.draft.is_whole() => "Your earthquakes are on their new mountain."
     :opened if not bench.draft.is_whole() => "Here's your draft, as you left it."
     _ if bench.line is none => "Draw a line across the rock, or press an arrow key."
     else => "Drag the line to move it, a knob to turn it, or the rock to make an earthquake."

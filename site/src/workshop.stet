@@ -101,6 +101,13 @@ pub fn escape() { make(it => it.escape()) }
 pub fn undo() { make(it => it.undo()) }
 pub fn rename(name: Name) { apply(it => it.rename(name)) }
 
+// Returns the crack that wouldn't be fair there, if the change is refused.
+pub fn change_mountain(destination: Terrain) -> Int? {
+  var unfair: Int? = none
+  make(it => unfair = it.change_mountain(destination))
+  unfair
+}
+
 // This leaves time for the last try on a slow phone, within the two seconds that are promised.
 const search_time = 1300ms
 const tries_between_frames = 4

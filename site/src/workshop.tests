@@ -190,3 +190,10 @@ test "Undo or Start again calls off the search" {
   wait(2s)
   expect score(tab) == ["{left} of 7 earthquakes"]
 }
+
+test "Change mountain calls off the search, so that no earthquake is added behind its choice" {
+  tab = open_draft(dead_end)
+  for label in ["Surprise me", "Change mountain"] { tab.click(label) }
+  wait(2s)
+  expect remark(tab) == "Here's your draft, as you left it."
+}
