@@ -1,5 +1,6 @@
 // Mend the Broken Mountain: a puzzle in which faults are undone, latest break first.
 import icons { Icon }
+import widgets/dialog
 import widgets/tooltips
 import ./atlas { Atlas }
 import ./epilogue { Epilogue }
@@ -53,6 +54,7 @@ view Page() {
     if @open_sheet == :atlas { <Atlas on.close={@open_sheet = none}/> }
     if @open_sheet == :help { <Help on.close={@open_sheet = none}/> }
     if @open_sheet == :mountains { <Mountains on.close={@open_sheet = none}/> }
+    <dialog.ConfirmDialog/>
     <CopyNotices/>
     <tooltips.Tooltips/>
   </main>

@@ -1,7 +1,7 @@
 import test_tabs { BrowserTab, css, open_blank_tab }
 import ./helpers {
-  enter_workshop, kept_draft, link_to, name_field, open_game, open_workshop, remark, rock, score,
-  shake, site_name, slide, stars,
+  enter_workshop, kept_draft, link_to, name_field, open_game, open_moved_draft, open_workshop,
+  remark, rock, score, shake, site_name, slide, stars,
 }
 import ./world/made { plan_at, quake, three_quakes }
 
@@ -40,8 +40,29 @@ test "entering goes back to a draft that has an earthquake, and Start again take
   expect remark(tab) == "Here's your draft, as you left it." and tab.value(name_field) == "Mine"
   expect kept_draft(tab) == plan_at(2, three_quakes[..1], name: "Mine")
   if each(false, true) { tab.reload() }
-  tab.click("Start again")
+  for label in ["Start again", "Yes, wipe it"] { tab.click(label) }
   expect kept_draft(tab) == plan_at(3, []) and tab.value(name_field) == ""
+}
+
+test "Start again asks first if there's an earthquake, and only a yes wipes the draft" {
+  set_time_limit(120s)
+  tab = open_moved_draft()
+  tab.press("left")
+
+  // Enter mustn't wipe it either, in case it's pressed twice.
+  for key in [none, some("escape"), some("enter")] {
+    tab.click("Start again")
+    expect tab.is_visible("Start again?")
+    if key is some(pressed) { tab.press(pressed) } else { tab.click("No, keep it") }
+    expect tab.count(css("dialog")) == 0 and score(tab) == ["3 of 7 earthquakes", "At 500, upright"]
+  }
+
+  tab.reload()
+  expect kept_draft(tab) == plan_at(4, three_quakes, name: "Zoë's Drop")
+  expect score(tab) == ["3 of 7 earthquakes"] and tab.value(name_field) == "Zoë's Drop"
+  for label in ["Start again", "Yes, wipe it"] { tab.click(label) }
+  expect kept_draft(tab) == plan_at(2, []) and tab.value(name_field) == ""
+  expect score(tab) == ["0 of 7 earthquakes"]
 }
 
 test "a draft with no earthquake outlasts a reload, but gives way to the cliff that you enter from" {

@@ -79,7 +79,7 @@ view DraftButtons() {
     <button class="ghost" disabled={not workshop.bench.can_undo()} on.click={workshop.undo()}>
       <Icon name={icons.undo_2}/><span>"Undo"</span>
     </button>
-    <button class="ghost" on.click={workshop.start_again()}>
+    <button class="ghost" on.click={workshop.ask_to_start_again()}>
       <Icon name={icons.trash_2}/><span>"Start again"</span>
     </button>
     <CopyLink class="ghost" place={workshop.place}/>

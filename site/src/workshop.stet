@@ -1,5 +1,6 @@
 // The state of the workshop, and the only code that changes it.
 import random
+import widgets/dialog
 import ./draft
 import ./game { Touch }
 import ./play/bench { Bench }
@@ -139,7 +140,24 @@ fn first_draft() -> Made {
   if game.is_in_workshop and draft.find() is some(kept) { kept } else { blank_draft() }
 }
 
-pub fn start_again() {
+pub action ask_to_start_again() {
+  skip if running
+
+  surprise.stop()
+  if @bench.draft.is_whole() or await confirm_loss() { start_again() }
+}
+
+fn confirm_loss() -> Bool {
+  await dialog.confirm(
+    "Start again?",
+    detail: "The draft's earthquakes and its name will be gone for good.",
+    accept: "Yes, wipe it",
+    decline: "No, keep it",
+    is_destructive: true,
+  )
+}
+
+fn start_again() {
   begin(blank_draft())
   draft.keep(@bench.draft)
 }

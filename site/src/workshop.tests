@@ -184,16 +184,17 @@ test "Surprise me says within two seconds that it found none" {
 }
 
 test "Undo or Start again calls off the search" {
-  (button, left) = each(("Undo", 1), ("Start again", 0))
+  (buttons, left) = each<(List<Text>, Int)>((["Undo"], 1), (["Start again", "Yes, wipe it"], 0))
   tab = open_draft(dead_end)
-  for label in ["Surprise me", button] { tab.click(label) }
+  tab.click("Surprise me")
+  for label in buttons { tab.click(label) }
   wait(2s)
   expect score(tab) == ["{left} of 7 earthquakes"]
 }
 
-test "Change mountain calls off the search, so that no earthquake is added behind its choice" {
+test "a choice or a question calls off the search, so that no earthquake is added behind it" {
   tab = open_draft(dead_end)
-  for label in ["Surprise me", "Change mountain"] { tab.click(label) }
+  for label in ["Surprise me", each("Change mountain", "Start again")] { tab.click(label) }
   wait(2s)
   expect remark(tab) == "Here's your draft, as you left it."
 }
