@@ -244,6 +244,20 @@ test "the help explains the workshop, and puts that first when you're there" {
   expect tab.texts(css("dialog h3")) == ["Break your own", "Mending a cliff"]
 }
 
+test "Break your own is in view as the list of cliffs opens" {
+  set_time_limit(120s)
+  tab = open_game(each("/", "/?cliff=9&workshop"))
+  for (width, height) in [(1280, 800), (390, 844), (667, 375), (320, 320)] {
+    tab.resize(width, height)
+    tab.click("Cliffs")
+    list = tab.bounding_box(css("dialog"))
+    button = tab.bounding_box(css("dialog button", text: "Break your own"))
+    expect 0.0 <= list.y <= button.y and button.y + button.height <= list.y + list.height
+    expect list.y + list.height <= F64(height) and not tab.overflows_horizontally(css("dialog"))
+    tab.click("Close")
+  }
+}
+
 test "the bar's controls fit on the screen, before and after the cliff is mended" {
   set_time_limit(120s)
   (width, height) = each((360, 640), (667, 375), (820, 1100), (1100, 700))

@@ -22,6 +22,32 @@ pub view Atlas(on.close) {
         <Icon name={icons.x}/>
       </button>
     </header>
+    <section>
+      <hgroup>
+        <h3>"The workshop"</h3><p>"Break a mountain yourself, and send it to a friend."</p>
+      </hgroup>
+      <div class="row">
+        <button
+          on.click={
+            workshop.enter()
+            on.close()
+          }
+        >
+          <Icon name={icons.pickaxe}/>"Break your own"
+        </button>
+        if game.is_in_workshop {
+          <button
+            class="ghost"
+            on.click={
+              game.go_to(game.place)
+              on.close()
+            }
+          >
+            "Back to the last cliff"
+          </button>
+        }
+      </div>
+    </section>
     <Cards>
       for chapter in progress.chapters {
         <ChapterCard
@@ -46,32 +72,6 @@ pub view Atlas(on.close) {
             }
           >
             "{count} faults"
-          </button>
-        }
-      </div>
-    </section>
-    <section>
-      <hgroup>
-        <h3>"The workshop"</h3><p>"Break a mountain yourself, and send it to a friend."</p>
-      </hgroup>
-      <div class="row">
-        <button
-          on.click={
-            workshop.enter()
-            on.close()
-          }
-        >
-          <Icon name={icons.pickaxe}/>"Break your own"
-        </button>
-        if game.is_in_workshop {
-          <button
-            class="ghost"
-            on.click={
-              game.go_to(game.place)
-              on.close()
-            }
-          >
-            "Back to the last cliff"
           </button>
         }
       </div>
