@@ -17,7 +17,7 @@ been tried in Chromium.
 
 **What should Change mountain do where the draft wouldn't be fair?** Its ticket says that choosing a
 mountain moves the draft there, with all of its earthquakes. But fairness depends on the mountain's
-outline and trail, and about one move in 13 of a draft with five to seven earthquakes fails the checks.
+outline and trail, and of 320 moves that were tried with large random drafts, 28 failed the checks.
 Every made cliff has to be fair, and no earthquake may be dropped or moved, so such a move is refused.
 
 ## How to play
@@ -135,6 +135,8 @@ the last at which you slid, undid a slide or lost the third star.
 - Surprise me tries earthquakes at random for 1.3 seconds, so it can miss a fair one that's rare.
 - A made cliff's link is checked each time that it's opened, so the checks of fairness can never be made
   stricter for it without breaking links. The slowest that was found takes about 0.4 seconds to check.
+- A draft's mountain that's neither charted nor the last cliff's isn't offered, so after changing away
+  from it, the way back is to open a cliff that has it.
 - A wild cliff's link that's cut short can be another's, as `5-42` is of `5-4242`, and then opens that.
 - A made crack can run so near the edge that its tag is partly out of view on a narrow screen.
 - In about one wild cliff in 150, a tag at its size on the smallest screens can touch a second crack.
@@ -200,6 +202,9 @@ About made cliffs, in `world/made.stet` and `play/bench.stet`:
   being held away from where it was, Undo takes back none.
 - **Letting go makes the earthquake that was held, unless it's refused.** A press that stays within 8
   pixels makes none, and nor does Escape, moving the line or holding a block.
+- **Changing the mountain never adds, drops, moves or reorders an earthquake, and keeps the name and the
+  line.** The draft gets the mountain that was chosen, with no block held, unless its earthquakes would
+  break the rules above there. Then nothing changes, as when it's the draft's own mountain.
 
 About links, in `site/src/world`:
 
@@ -234,8 +239,9 @@ with seven, mostly in positions that only a wrong slide leads to.
 
 - **That the checks of fairness are right, and that the charted cliffs are fair.** A slow model that
   moves one grain at a time judges every position of the nine charted cliffs, 120 wild ones and 60
-  made ones. Each condition also has a cliff that fails it. The model takes a stretch as straight if
-  its steps are under 4 wide, where a new wild cliff is held to 8.
+  made ones, four of them also after trying each charted mountain. Each condition also has a cliff that
+  fails it. The model takes a stretch as straight if its steps are under 4 wide, where a new wild cliff
+  is held to 8.
 - **A crack can be pressed along either of its faces, and its tag is clear of the others.** The model
   checks that after each right slide, in the charted cliffs, and the tags in 72 wild ones too.
 - **A link keeps opening the same cliff.** The faults behind 300 links are pinned, and the land of 50.
@@ -253,6 +259,9 @@ with seven, mostly in positions that only a wrong slide leads to.
 - **The workshop's page:** drawing, snapping, moving and turning the line, the verdict while a block is
   held, Surprise me, names, and copying or showing a link. Tests run on a simulated clock, so Surprise
   me's two seconds were also timed by hand, with the processor slowed to a quarter.
+- **Change mountain's page:** which mountains are offered and marked, what a refusal says, that the
+  picture, a reload, Play it and Copy link have the new mountain, and that an earlier link has the old.
+- **That Start again asks first,** and that "Break your own" is in view as the list of cliffs opens.
 - **A tap's room and a finger's reach,** in windows from 320 to 1,600 wide, that a finger can slide one
   step in the narrowest, and that a block stays under a pointer however slowly it's dragged.
 - Dragging, the keys, that the right mouse button does nothing, the saved stars, the replay, that
