@@ -151,11 +151,10 @@ About the rock, for any faults and every grain, in `site/src/rules`:
   of one block on each side. A slide is refused just when its crack is cut by another, or would end
   more than six steps from home. The game also ignores a slide of no steps, and any once the cliff is
   mended.
-- **A crack that's refused as cut really has a jog,** at the place where the other fault crosses it.
-  The one exception is where two such faults cross within a step of each other, since their slips
-  can cancel out. That exception, and whether the jog can be seen, are left to the check of fairness
-  below.
-- **Slips are whole steps.** A slide moves two rigid blocks along that line, and never pushes two
+- **A crack that's refused as cut really has been shifted** where the other fault crosses it, unless
+  two such faults cross within a step of each other. It isn't proved to look broken, since its pieces
+  can line up again. That's left to the checks of fairness below.
+- **Slips are whole steps.** A slide moves two rigid blocks along its crack, and never pushes two
   grains into one place.
 - **Sliding back restores the rock exactly,** and the cliff's rules always allow it.
 - **A cliff is solved only when every grain is back where it was laid down,** so every layer and the
@@ -165,36 +164,36 @@ About the rock, for any faults and every grain, in `site/src/rules`:
 
 About the player's moves, in any order, in `rules/attempt.stet` and `play/play.stet`:
 
-- **No move gets round those laws.** A pick, press, drag, release, nudge, hint or Undo moves the rock
-  by one such slide at most, and not at all once it's mended.
+- **No move gets round those laws.** Each one, including a hint or Undo, moves the rock by one such
+  slide at most, and not at all once it's mended.
 - **A block is only held at an unbroken crack.** Letting go is never refused, and counts one slide if
   the block has moved. Holding it or putting it back counts none.
 - **A tap or a hint never adds a slide of its own.** A press that stays within 8 pixels only lets go of
-  a block that had already been nudged, as any press does. A hint leaves no block held, and the rock,
-  the count of slides and Undo as they were.
+  a block that the keys or buttons were holding, as any press does. A hint leaves no block held, and
+  the rock, the count of slides and Undo as they were.
 - **Undo goes back through the earlier positions exactly,** latest first, and the slides still count.
   If a block is being held away from where it was, Undo only puts that back.
 - **The third star is lost by a hint, or by picking a broken crack that's unmended, and by nothing
   else.** No move wins it back. The second star is lost just when there are more slides than faults.
 - **A pointer only costs that star for the crack that it went down on,** and not if it goes on to
-  slide a block. While another crack is loose, a press on a broken one is a pick only if it ends as a
-  tap. A press first lets go of a block that's been nudged, so if that mends its crack, none is loose.
+  slide a block. While an unbroken crack is picked, a press on a broken one only counts if it ends as a
+  tap. Otherwise it counts at once, as it does if it lets go of a held block and so mends that crack.
 
 About the cliff that's kept, in `rules/attempt.stet`:
 
 - **A cliff that comes back is one that legal slides led to,** whatever was kept. It's unmended, its
   Undo leads back a slide at a time to where the earthquakes left it, and each of those slides is
   counted. No block is held.
-- **Leaving and returning never changes the stars that it can still earn.** The snapshot of any
-  unfinished try, with fewer than 2^62 slides, comes back with the same rock, count, lost star and
-  Undo. Saving that snapshot after each move, and finding it again, are only tested.
+- **The cliff that's kept comes back as it was saved,** with the same rock, count of slides, lost star
+  and Undo. Saving it after each move, and finding it again, are only tested. Just one cliff is kept,
+  so any other starts afresh.
 
 About made cliffs, in `world/made.stet` and `play/bench.stet`:
 
 - **Every made cliff keeps the workshop's rules, however it arrived.** It has seven earthquakes at
   most, no three in a row lean the same way, and after each one it passed all the checks of a new wild
-  cliff. An earthquake is refused just when it would break those rules, and so is a link that can be
-  read and has an earthquake. Which reason is given, and which crack is marked, are only tested.
+  cliff. No earthquake is refused for any other reason, in the workshop or in a link. Which reason is
+  given, and which crack is marked, are only tested.
 - **It can be mended in par.** One slide for each fault, latest first, is always allowed, and earns
   three stars.
 - **A refused earthquake changes nothing, and Undo takes back just the latest.** The mountain, the other
@@ -215,25 +214,35 @@ About links, in `site/src/world`:
 - **A made cliff's code that's cut short opens no cliff at all.** That a mistyped one doesn't, and what
   the page then shows, are only tested.
 
-The proofs of the moves stop at `Play` and `Bench`. They're told where the pointer is and which crack
-is under it. Once it has gone more than 8 pixels, they take as given how many steps a block has been
-pulled and whether the press was a tap. Working those out is only tested, and so are the handlers that
-call them, and Restart and Start again, which replace them. No proof says that a call won't panic, or
-that the search for a wild cliff ends.
+These rules all rest on some jobs that are only tested:
+
+- Passing each key, button and pointer to the right move, and finding the crack under a pointer.
+- Working out how many steps a block has been moved, and whether a press that went more than 8 pixels
+  was still a tap.
+- Turning a maker's line and steps into an earthquake, and a draft into the rock that's checked and
+  played.
+- Restart and Start again.
+
+No proof says that a call won't panic, or that the search for a wild cliff ends.
 
 ### Checked on every call
 
-**A wild or a made cliff is fair to the eye.** In every position that can be reached, a crack that's
-refused shows a jog at least 8 units wide, in a section that's 1,000 across, and an unsolved cliff has
-a break in its trail that's in view. When the player asks for a new cliff, that break is at least 8
-wide too, and each long, straight stretch of a refused crack that's unmended ends on another crack. A
-made cliff is held to all of that. It's proved that a cliff has passed these checks, and only tested
-that they're the right checks.
+**A new wild cliff, or a made one, passes these checks of fairness** in every position that can be
+reached. The section is 1,000 units across.
 
-A wild cliff's link isn't held to those last two checks, since links that were shared before them have
-to keep their cliffs. About one seed in a thousand has a position whose break is fainter, though the
-bar still counts it. The check of stretches fails hardly any seed with two faults and about a third
-with seven, mostly in positions that only a wrong slide leads to.
+1. A crack that's refused has pieces in view that are at least 8 units out of line.
+2. An unsolved cliff has a break in its trail that's in view.
+3. That break is at least 8 units wide.
+4. Each long, straight stretch of a refused crack that's unmended has another crack at one of its ends.
+
+It's proved that a cliff has passed them, but not that they make it fair to the eye. A refused crack
+can pass all four and still run straight across the rock, as D does in `7-1001`, and picking it costs a
+star. REVIEWS.md has the cases.
+
+A wild cliff's link is held only to the first two, since links that were shared before the others have
+to keep their cliffs. About one seed in a thousand fails the third, though the bar still counts its
+faint break. Hardly any seed with two faults fails the fourth, and about a third with seven do, mostly
+in positions that only a wrong slide leads to.
 
 ### Only tested
 
