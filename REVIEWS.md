@@ -54,3 +54,71 @@ Each of these was seen, and may be deliberate.
   - A crack whose line reaches the open sky at another crack's bare face, with the rest of it off to one
     side, as B does in `4-87`. Roughly one four-fault seed in twenty has one along its right slides.
 - **A wild link that's cut short opens another cliff without saying so,** as `5-42` does for `5-4242`.
+
+## 2027-01-09, at 33521c5
+
+A second review, which looked where the first didn't. The code is the same, so the bug above still stands.
+
+### What was tried
+
+The built page, in Chromium, by mouse, simulated touch and keys:
+
+- Double presses on the cards and the backdrop of a dialog, keys behind a dialog, keys with Ctrl, Alt or
+  Shift, and keys after the focused button has gone.
+- Windows from 60 high to 3840 by 2060, larger default fonts, a resize during a drag, letting go outside
+  the canvas, and a reset of the browser's graphics.
+- Storage that's blocked altogether, damaged stars, stars won in two tabs, editing the middle of a full
+  name, ten odd addresses, and three replays wound from end to end.
+
+A throwaway native build of the rules also made about 17,000 wild cliffs with seven faults, and 19,000
+made ones with cracks out to the edges. None panicked or hung, and the slowest wild one, `7-85882`, opens
+in the page in under two seconds. Along the made ones' right slides, every unmended crack had a tag, and a
+press on the middle of an unbroken crack's tag always picked that crack.
+
+### Bugs
+
+1. **A double click on a cliff's card can lose the third star there, and wipe the unfinished cliff.**
+   - **Input:** at 1280 by 800, open `/?cliff=2` and press A, ↓ three times and Enter, which mends a crack.
+     Open Cliffs, and double-click the middle of Gannet Head's card. Then go back to Crossbones Cove.
+   - **Right answer:** as after a single click. Gannet Head opens with all three stars to win, and
+     Crossbones Cove carries on with "1 slide". The player chose no crack, and README.md says that looking
+     at another cliff doesn't drop the unfinished one.
+   - **What it did:** Gannet Head opens with "Crack C won't budge", and its third star is lost. Crossbones
+     Cove is back at "0 slides", and its work can't be got back.
+   - Of the eight cards from cliff 2 on, pressed in the middle, the star is lost at Gannet Head and Midnight
+     Wall at that size. At 390 by 844, a double tap loses it at Three Widows, Giant's Stair and Gannet Head.
+
+2. **After the browser resets its graphics, the cliff is gone, and playing on doesn't bring it back.**
+   - **Input:** open `/?cliff=2` in a Chromium whose canvas is accelerated, and restart its GPU process, as
+     a driver's reset would. Here that was `--use-angle=swiftshader --ignore-gpu-blocklist`, and the
+     DevTools command `Browser.crashGpuProcess`. The canvas gets `contextlost` and then `contextrestored`.
+   - **Right answer:** the cliff is drawn again, since the game goes on and can't be played unseen.
+   - **What it did:** the canvas is blank, with no message. After a nudge and Restart it has only trees
+     and letters, with no sky, rock, cracks or trail. Resizing the window brought them back.
+
+3. **With a large default font, the bar's words run out of the window.**
+   - **Input:** set the browser's font size to 24 pixels, Chromium's "Very large", and open `/?cliff=9` at
+     1280 by 800.
+   - **Right answer:** the remark and the score can be read, since they say what to do next and how the stars stand.
+   - **What it did:** the remark is a narrow column that spills over the rock and off the foot of the
+     window. The count of breaks and slides is out of view, and the page doesn't scroll. At 390 by 844, the
+     workshop's Let go and Play it also run past the edge.
+
+### For the owner to decide
+
+Each of these was seen, and may be deliberate.
+
+- **Following How to play can cost a star.** It says to find the straight crack and drag a block along it,
+  and never to touch the crack first. At 390 by 844 in cliff 2, a drag along A from pixel (214, 499), on its
+  right block, is taken as picking B. From most other places it only says "Pick a crack first".
+- **Restart wipes a half-mended cliff with no question,** and Undo doesn't bring it back. On a phone it's an
+  unlabelled icon 5 pixels from Hint, much as Start again was before the last ticket.
+- **In a large window, the outer part of a crack's tag doesn't pick it.** In cliff 7, a click on A's tag
+  gets "Pick a crack first" just over halfway out from its middle at 3840 by 2060, and near its rim at
+  2560 by 1340.
+- **A resize during a drag throws the block.** In cliff 2, a block held 2 steps down went to 9 when 390 by
+  844 became 844 by 390, and lifting the finger counted that slide. A real phone may cancel the touch.
+- **Typing into a name that's full drops its last letters.** Adding `xyz` before `The Great Wall of
+  Dinosaur End` loses `End`, without a word.
+- **A made cliff's tags can overlap on a phone,** as B partly covers A at 320 by 568 in
+  `/?cliff=mAAAaAAABAwoJBwMKIwv_.1249487112`.
