@@ -1,0 +1,1 @@
+// The second press of a double click, where the first has opened or closed a dialog.
