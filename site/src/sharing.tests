@@ -68,9 +68,9 @@ test "every other cliff's link can be copied, whatever the address says" {
   expect copied_address(tab) == link
 }
 
-type RefusingCopier {}
+pub data RefusingCopier {}
 
-RefusingCopier is Copier {
+pub RefusingCopier is Copier {
   fn write(self, text: Str) -> Copier.write { :refused }
 }
 
