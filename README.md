@@ -43,6 +43,9 @@ at goes back to it as it was, unless it's mended.
   pixels from where it went down is a tap. So is one that stays within 13 units, of a section that's
   1,000 across, and pulls the block less than half a step, which is more room in a large window. Any
   other press is a drag, even if it comes back, so a finger can slide a single step in a small window.
+- **A double click or tap that closes a dialog does just what a single one does.** For 0.6 seconds
+  after a click in a dialog or on its backdrop, a press within 24 pixels of it, or 48 for a finger, is
+  ignored, unless the same thing is still there. A later press works, and so does one elsewhere.
 - **A hint first puts back any block that's held,** as Escape does, even one that's held at home. It
   costs the third star, and never counts a slide.
 - **Pointing lights the tag of the crack that a press would pick.** At a crossing, that favors the
@@ -270,6 +273,9 @@ in positions that only a wrong slide leads to.
   me's two seconds were also timed by hand, with the processor slowed to a quarter.
 - **Change mountain's page:** which mountains are offered and marked, what a refusal says, that the
   picture, a reload, Play it and Copy link have the new mountain, and that an earlier link has the old.
+- **That a double click or tap does what a single one does,** by each kind of button that closes a
+  dialog, and by the backdrop over each control. It was also tried by hand in real time, with the
+  processor slowed to a quarter.
 - **That Start again asks first,** and that "Break your own" is in view as the list of cliffs opens.
 - **A tap's room and a finger's reach,** in windows from 320 to 1,600 wide, that a finger can slide one
   step in the narrowest, and that a block stays under a pointer however slowly it's dragged.

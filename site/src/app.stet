@@ -3,6 +3,7 @@ import icons { Icon }
 import widgets/dialog
 import widgets/tooltips
 import ./atlas { Atlas }
+import ./echo { drop_echoes }
 import ./epilogue { Epilogue }
 import ./game
 import ./help { Help }
@@ -24,6 +25,7 @@ var open_sheet: Sheet? = none
 view Page() {
   <main
     class="game dark"
+    on.mount={drop_echoes()}
     on.keydown={
       sound.wake()
       keys.press(event)

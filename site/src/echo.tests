@@ -1,4 +1,4 @@
-import test_tabs { BoundingBox, BrowserTab, css, wait }
+import test_tabs { BoundingBox, BrowserTab, css, role, wait }
 import ./helpers {
   hold, kept_draft, open_game, open_game_in, open_workshop, remark, score, shake, site_name, slide,
 }
@@ -105,29 +105,27 @@ fn expect_no_second_effect(tab: BrowserTab, device: Device, pixel: (F64, F64)) {
   expect all_there_is(tab) == after_one
 }
 
-test "a second press does nothing, whichever button of whichever dialog the first was on"
+test "a second press does nothing, whichever kind of button closed whichever dialog"
     with Copier = RefusingCopier {} {
   set_time_limit(240s)
-  (scene, opener) = each(
-    (Scene.playing, "Cliffs"),
-    (Scene.playing, "How to play"),
-    (Scene.playing, "Copy link"),
-    (Scene.breaking, "Cliffs"),
-    (Scene.breaking, "Change mountain"),
-    (Scene.breaking, "Start again"),
+  (scene, opener, button, device) = each(
+    (Scene.playing, "Cliffs", "Close", Device.mouse),
+    (Scene.playing, "Cliffs", "Break your own", Device.finger),
+    (Scene.playing, "Cliffs", "Crossbones Cove, 0 of 3 stars", Device.mouse),
+    (Scene.playing, "Cliffs", "3 faults", Device.finger),
+    (Scene.playing, "How to play", "Close", Device.finger),
+    (Scene.playing, "Copy link", "Close", Device.mouse),
+    (Scene.breaking, "Cliffs", "Back to the last cliff", Device.mouse),
+    (Scene.breaking, "Change mountain", "Close", Device.finger),
+    (Scene.breaking, "Change mountain", "Crossbones Cove", Device.finger),
+    (Scene.breaking, "Change mountain", "Gannet Head", Device.mouse),
+    (Scene.breaking, "Start again", "No, keep it", Device.finger),
+    (Scene.breaking, "Start again", "Yes, wipe it", Device.mouse),
   )
 
-  var button = 0, count = 1
-  while button < count {
-    tab = open_scene(scene)
-    tab.click(opener)
-    wait(1s)
-    boxes = tab.bounding_boxes(css("dialog button"))
-    expect_no_second_effect(tab, Device.all[button % 2], middle_of(boxes[button]))
-    for key in ["unfinished", "draft"] { tab.store(:local, key, none, is_heard: false) }
-    tab.close()
-    (button, count) = (button + 1, boxes.size)
-  }
+  tab = open_scene(scene)
+  tab.click(opener)
+  expect_no_second_effect(tab, device, middle_of(tab.bounding_box(role(:button, button))))
 }
 
 test "a second press does nothing, whichever control is under the backdrop"
@@ -138,6 +136,7 @@ test "a second press does nothing, whichever control is under the backdrop"
   for pixel in controls + [(200.0, 600.0)] {
     tab.press_in("Copy link", "enter")
     expect_no_second_effect(tab, device, pixel)
+    wait(600ms)
   }
 }
 
