@@ -13,13 +13,6 @@ been tried in Chromium.
     stet test                        # runs the tests, many of them in Chromium
     stet release                     # writes the site to site/dist
 
-## An open question
-
-**What should Change mountain do where the draft wouldn't be fair?** Its ticket says that choosing a
-mountain moves the draft there, with all of its earthquakes. But fairness depends on the mountain's
-outline and trail, and of 320 moves that were tried with large random drafts, 28 failed the checks.
-Every made cliff has to be fair, and no earthquake may be dropped or moved, so such a move is refused.
-
 ## How to play
 
 1. Find the crack that runs straight across the cliff. The older ones have jogs in them.
