@@ -1,9 +1,9 @@
 import test_tabs { BrowserTab, css, open_blank_tab }
 import ./helpers {
-  enter_workshop, kept_draft, link_to, name_field, open_game, open_moved_draft, open_workshop,
-  remark, rock, score, shake, site_name, slide, stars,
+  copied_address, enter_workshop, kept_draft, link_to, name_field, open_game, open_moved_draft,
+  open_workshop, remark, rock, score, shake, site_name, slide, stars,
 }
-import ./world/made { plan_at, quake, three_quakes }
+import ./world/made { echo_tor, plan_at, quake, three_quakes }
 
 with test_tabs
 
@@ -88,6 +88,24 @@ test "a draft that's damaged, or that the workshop would have refused, is ignore
     enter_workshop(tab)
     expect score(tab) == ["{count} of 7 earthquakes"]
   }
+}
+
+test "a draft whose refused crack runs straight through another comes back, and can be used" {
+  set_time_limit(240s)
+  code = "mAAPpAQAAAgruBQYKAwYCCQMKAAkDCgMJWwsBCXYLBQk_Bf8.2248965577"
+  tab = open_blank_tab()
+  tab.store(:local, "draft", "\"{code}\"")
+  tab.visit("/?cliff=1&workshop")
+  expect score(tab) == ["7 of 7 earthquakes"] and kept_draft(tab) == echo_tor
+  tab.click("Copy link")
+  expect copied_address(tab) == "/?cliff={code}"
+  tab.click("Play it")
+  slide(tab, "b", 3)
+  tab.visit("/")
+  expect tab.address() == "/?cliff={code}" and score(tab)[1] == "1 slide, par 7"
+  enter_workshop(tab)
+  tab.click("Undo")
+  expect score(tab) == ["6 of 7 earthquakes"]
 }
 
 test "the workshop touches neither a made cliff that's unfinished, nor the star that it has lost" {

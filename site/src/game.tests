@@ -46,6 +46,19 @@ test "a link holds seven earthquakes" {
   expect score(open_game(link_to(plan_at(1, seven_quakes))))[1] == "0 slides, par 7"
 }
 
+test "a link still opens a cliff whose refused crack runs straight through another" {
+  set_time_limit(120s)
+  code = each("7-1001", "mAAPpAQAAAgruBQYKAwYCCQMKAAkDCgMJWwsBCXYLBQk_Bf8.2248965577")
+  tab = open_game("/?cliff={code}")
+  for (letter, steps) in [
+    ("b", 3), ("e", -3), ("d", -3), ("f", -2), ("c", -2), ("a", 2), ("g", 3),
+  ] {
+    slide(tab, letter, steps)
+  }
+
+  expect stars(tab) == "3 of 3 stars"
+}
+
 test "a bad link opens the first cliff, and the bar says so until the next move" {
   link = each<Text>("/?cliff=5-42x", "/?cliff=", "/?cliff", "/?cliff=%E5%B1", link_to(plan_at(1, [
     quake(200, :upright, 2), quake(800, :steep_right, 2),

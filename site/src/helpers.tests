@@ -124,6 +124,7 @@ pub fn open_workshop(chapter: Int) -> BrowserTab {
 pub fn hold(tab: BrowserTab, quake: Quake) {
   tab.press("left")
   press_times(tab, (quake.x - 500) / 10, "left", "right")
+  press_times(tab, (quake.x - 500) % 10, "shift+left", "shift+right")
   press_times(tab, Int(quake.lean) - Int(Lean.upright), "q", "e")
   press_times(tab, quake.steps, "up", "down")
 }

@@ -5,7 +5,7 @@ import ./helpers {
 }
 import ./world/charted { charted }
 import ./world/link { write_plan }
-import ./world/made { plan_at, quake, seven_quakes, three_quakes }
+import ./world/made { echo_tor, plan_at, quake, seven_quakes, three_quakes }
 import ./world/plan { Quake }
 
 with test_tabs
@@ -77,6 +77,23 @@ test "a crack too near a parallel one is refused, and so is a third in a row" {
   shake(tab, [quake(500, :upright, 2), quake(700, :upright, 2)])
   expect remark(tab) == "Refused. No more than two cracks in a row can lean the same way."
   expect score(tab)[0] == "2 of 7 earthquakes"
+}
+
+test "an earthquake is refused if an older crack would run straight through it, and that's marked" {
+  set_time_limit(240s)
+  tab = open_game("/?cliff=7-1001")
+  enter_workshop(tab)
+  shake(tab, echo_tor.quakes[..6])
+  expect score(tab) == ["6 of 7 earthquakes"]
+  shake(tab, echo_tor.quakes[6..])
+  wait(2s)
+  expect score(tab) == ["6 of 7 earthquakes", "At 319, left"]
+  expect remark(tab)
+    == "Refused. The marked crack could run straight through a later one, with no jog."
+
+  // The sixth earthquake has carried the foot of the upright crack to 320.
+  halo = color(tab, 324.0, 560.0)
+  expect halo.r > 180 and halo.g < 110
 }
 
 const seven_at_most = "A cliff has seven earthquakes at most. Play it, or undo one."

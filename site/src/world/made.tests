@@ -32,6 +32,20 @@ pub const seven_quakes: List<Quake> = [
 // These are fair at Crossbones Cove and Thunder Gap, but the second isn't at Giant's Stair.
 pub const fussy_quakes: List<Quake> = [quake(380, :left, 3), quake(430, :left, -1)]
 
+// This is the wild cliff 7-1001. The last earthquake lines up two pieces of the upright crack.
+pub const echo_tor = Plan {
+  terrain: Terrain { seed: 1001, scenery: :coast, species: :sauropod, bedding: :varied },
+  quakes: [
+    quake(750, :steep_right, -3),
+    quake(515, :shallow_left, -2),
+    quake(259, :steep_right, 2),
+    quake(259, :shallow_right, 2),
+    quake(347, :upright, 3),
+    quake(374, :right, 3),
+    quake(319, :left, -3),
+  ],
+}
+
 test "two earthquakes make the second cliff again, and two undos make it whole" {
   var made = made_at(2, three_quakes[..2])
   expect Site { ..made.plan.site(), name: charted[1].name, note: charted[1].note } == charted[1]

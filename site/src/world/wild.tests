@@ -109,3 +109,13 @@ test "a cliff isn't dealt if a crack that runs straight from top to bottom is re
   expect not cliff.is_unbroken(0)
   expect deal_site(7, 3) != site
 }
+
+test "a cliff isn't dealt if a refused crack runs from the sky to its foot, but its link opens it" {
+  (seed, name) = each((1001, "Echo Tor"), (1335, "Flint Crag"), (1372, "Ember Ridge"))
+  expect opened_by("7-{seed}").name == name
+  expect deal_site(seed, 7).seed != seed
+}
+
+test "a cliff is dealt though a refused crack ends on the fault that cuts it, under the sky" {
+  expect deal_site(87, 4).seed == 87
+}
