@@ -6,7 +6,9 @@ import ./charted { charted }
 import ./fairness { reachable }
 import ./land { Land }
 import ./made { Made }
-import ./model { face_of, faces_of, grain_spacing, is_in_view, place_of, right_of }
+import ./model {
+  face_of, faces_of, grain_spacing, has_rock_at, is_in_view, place_of, right_of, steps_of,
+}
 import ./plan { Quake, Terrain, random_quake }
 import ./site { Site }
 import ./vector { Vector }
@@ -124,12 +126,83 @@ fn widest_break(site: Site, land: Land, slips: [Int]) -> F64 {
   widest
 }
 
+// The refused, unmended cracks that run from the sky to an edge of the section, through a fault
+// that cuts them, with no jog of 8, in any position. Grains are in one line if they're within `gap`
+// of each other along it, since a small jog on a slanting fault leaves a gap too.
+fn straight_runs(site: Site, gap: F64 = 20.0) -> List<Text> {
+  land = Land(site.seed, site.bedding)
+  cliffs = positions(site)
+  var found = List<Text>()
+  for crack, fault in site.faults {
+    homes = faces_of(site, land, crack)
+    steps = homes.map(home => steps_of(site.faults, home))
+    down = Vector { x: F64(fault.lean.run), y: F64(fault.lean.drop) }
+    for cliff in cliffs {
+      if cliff.slips[crack] == 0 or cliff.is_unbroken(crack) { continue }
+      slips = cliff.slips.map(slip => Int(slip))
+      grains = List
+        .filled_by(homes.size, i => Grain {
+          at: place_of(site.faults, slips, homes[i]),
+          blocks: blocks_of(cliff, crack, steps[i]),
+        })
+        .filter(grain => is_in_view(grain.at))
+
+      if [down, -down].any(way => leads_to_sky(grains, way / way.length(), gap, cliff, land)) {
+        found.push(
+          "{site.name} at {slips.map(slip => "{slip}").join(" ")}: crack {crack} runs through"
+        )
+      }
+    }
+  }
+
+  found
+}
+
+// `blocks` has a bit for the grain's side of each fault that cuts its crack.
+data Grain { at: Vector, blocks: Int, has_crossed: Bool = false }
+
+fn blocks_of(cliff: Cliff, crack: Int, steps: [Vector]) -> Int {
+  var blocks = 0
+  for other, step in steps {
+    if cliff.is_cut_by(crack, other) and step.y > 0.0 { blocks += 1 << other }
+  }
+
+  blocks
+}
+
+// Follows each line in from the section's edge, a grain at a time, to see if it crosses a fault
+// and then comes to the sky.
+fn leads_to_sky(grains: [Grain], way: Vector, gap: F64, cliff: Cliff, land: Land) -> Bool {
+  (stride, side) = (way * grain_spacing, way.quarter_turn())
+  var sorted: List<Grain> = grains, reached = List<Grain>()
+  sorted.sort_with((a, b) => a.at.dot(way) < b.at.dot(way))
+  for grain in sorted {
+    reached.retain(last => (grain.at - last.at).dot(way) <= gap)
+    behind = reached.filter(last => (grain.at - last.at).dot(side).abs() < 8.0)
+    if behind.is_empty() and is_in_view(grain.at - stride) { continue }
+    has_crossed = behind.any(last => last.has_crossed or last.blocks != grain.blocks)
+    next = grain.at + stride
+    if not is_in_view(next) or [side, -side].any(it => has_rock_at(cliff, land, next + it * 0.01)) {
+      reached.push(Grain { ..grain, has_crossed })
+    } else if has_crossed {
+      return true
+    } else {
+      reached.retain(last => (grain.at - last.at).dot(side).abs() >= 8.0)
+    }
+  }
+
+  false
+}
+
+// A new cliff is held to more than a charted one is.
+fn new_flaws(site: Site) -> List<Text> { flaws(site) + straight_runs(site) }
+
 test "no charted cliff misleads the eye" { expect flaws(charted[each(0..charted.size)]) == [] }
 
 test "no wild cliff that's dealt misleads the eye" {
-  set_time_limit(120s)
+  set_time_limit(240s)
   count = each(2..=7)
-  for i in 0..20 { expect flaws(deal_site(i * 4999, count)) == [] }
+  for i in 0..20 { expect new_flaws(deal_site(i * 4999, count)) == [] }
 }
 
 // A cliff as a maker might leave it, who likes the edges, parallel cracks and single steps.
@@ -154,7 +227,9 @@ fn made_cliff(seed: Int) -> Made {
 test "no cliff that the workshop accepts misleads the eye" {
   set_time_limit(240s)
   batch = each(0..6)
-  for i in 0..10 { expect flaws(made_cliff(batch * 10 + i).plan.site()) == [] }
+  for i in 0..10 {
+    expect new_flaws(made_cliff(batch * 10 + i).plan.site()) == []
+  }
 }
 
 test "no cliff misleads the eye once it has changed its mountain" {
@@ -162,7 +237,7 @@ test "no cliff misleads the eye once it has changed its mountain" {
   var made = made_cliff(each(0..4))
   for site in charted {
     _ = made.change_mountain(Terrain.of(site))
-    expect flaws(made.plan.site()) == []
+    expect new_flaws(made.plan.site()) == []
   }
 }
 
@@ -178,6 +253,11 @@ test "a seed with a refused crack that runs straight across is passed over" {
   (count, seed) = each((3, 7), (3, 59), (4, 314))
   expect flaws(wild_site(seed, count)).any(flaw => flaw.ends_with("runs straight across"))
   expect flaws(deal_site(seed, count)) == []
+}
+
+test "the model sees a crack that runs straight through a fault, but not one that ends on it" {
+  (count, seed, is_seen) = each((7, 1001, true), (7, 1335, true), (7, 1372, true), (4, 87, false))
+  expect straight_runs(wild_site(seed, count)).is_empty() != is_seen
 }
 
 test "the eye isn't satisfied by just any cliff" {

@@ -1,5 +1,6 @@
 // A slow model of where the rock is, which moves one grain at a time. It knows nothing of shards,
 // dots or plates, so that the tests can judge those by it.
+import ../rules/cliff { Cliff }
 import ../rules/fault { Fault, Side }
 import ./land { Land }
 import ./site { Site }
@@ -41,6 +42,26 @@ pub fn place_of(faults: [Fault], slips: [Int], home: Vector) -> Vector {
   }
 
   now
+}
+
+// Which way one step of each fault moves the grain from `home`, which tells the blocks that it's
+// in.
+pub fn steps_of(faults: [Fault], home: Vector) -> List<Vector> {
+  var quaked = home, steps = List<Vector>()
+  for fault in faults {
+    step = step_at(fault, quaked)
+    quaked += step * F64(fault.throw)
+    steps.push(step)
+  }
+
+  steps
+}
+
+// Whether a point is in the rock, and not the sky.
+pub fn has_rock_at(cliff: Cliff, land: Land, point: Vector) -> Bool {
+  slipped =
+    List.filled_by(cliff.faults.size, i => Fault { ..cliff.faults[i], throw: cliff.slips[i] })
+  land.is_rock(home_of(slipped, point))
 }
 
 // The homes of the rock that lay a hair to one side of a crack, on the day that it formed.
