@@ -61,7 +61,7 @@ The line can be moved while a block is held by keys or buttons, to hunt for a pl
 Unlike in the game, a press puts such a block back, so that a tap never makes an earthquake.
 
 - **A cliff has seven earthquakes at most, and no more than two in a row with the same lean.**
-- **An earthquake is refused unless the cliff would pass every check that a new wild one passes.** The
+- **An earthquake is refused unless the cliff would pass all five checks of a new wild one.** The
   rock goes back, the line stays, the bar says why, and any crack at fault is marked in red. That can
   be the new crack, if mending the others would leave it looking straight.
 - **Surprise me** adds one fair earthquake, or says within two seconds that it found none. Anything else
@@ -92,7 +92,8 @@ can't be read at a glance, though it's no secret from someone who decodes it.
 
 A link that can't be read, has been cut short, or holds a cliff that the workshop would have refused at
 any of its earthquakes, opens what the page would with no cliff named. The bar says that the link didn't
-work, until the next move.
+work, until the next move. The fifth check of fairness doesn't count there: links, kept drafts and kept
+cliffs aren't held to it.
 
 ### What the browser keeps
 
@@ -101,7 +102,8 @@ It keeps one draft from the workshop: its mountain, earthquakes and name, but no
 - Entering the workshop goes back to the draft if it has an earthquake, and otherwise starts a new one.
   A reload in the workshop stays there, with the draft as it was.
 - Nothing done in the workshop touches the unfinished cliff or the stars.
-- A draft that's damaged, or that the workshop would have refused, is ignored.
+- A draft that's damaged, or that no link could hold, is ignored. One that only fails the fifth check
+  comes back, and can be played, copied and undone. A further earthquake or another mountain has to pass it.
 - Tabs that are in the workshop share the draft, and each shows the others' changes.
 - If the browser can't save the draft, the bar says "Not saved", and work goes on.
 
@@ -124,12 +126,15 @@ the last at which you slid, undid a slide or lost the third star.
 
 ### Limits
 
-- **A link always keeps its cliff,** even one that wouldn't be dealt now. `3-7` refuses a crack that
-  runs straight from top to bottom, and `5-954` has a position where the trail looks whole.
-- Cliff 9, The Broken Mountain, has a refused crack whose line steps by only 4.4 units, once its latest
-  fault has been slid three steps the wrong way. A new wild cliff is held to 8.
+- **A link always keeps its cliff,** even one that wouldn't be dealt now. `3-7` and `7-1001` refuse a
+  crack that runs straight from top to bottom, and `5-954` has a position where the trail looks whole.
+- **A refused crack can run straight from an edge to the sky, if it only ends on the fault that cuts
+  it,** with the rest of it off to one side, as B does in `4-87`. That's fair difficulty.
+- The charted cliffs aren't held to the fifth check, and cliffs 8 and 9 each fail it in one position that
+  only a wrong slide leads to. In cliff 9, a refused crack's line steps by only 4.4 units, once its
+  latest fault has been slid three steps the wrong way.
 - Surprise me tries earthquakes at random for 1.3 seconds, so it can miss a fair one that's rare.
-- A made cliff's link is checked each time that it's opened, so the checks of fairness can never be made
+- A made cliff's link is checked each time that it's opened, so the first four checks can never be made
   stricter for it without breaking links. The slowest that was found takes about 0.4 seconds to check.
 - A draft's mountain that's neither charted nor the last cliff's isn't offered, so after changing away
   from it, the way back is to open a cliff that has it.
@@ -187,9 +192,10 @@ About the cliff that's kept, in `rules/attempt.stet`:
 About made cliffs, in `world/made.stet` and `play/bench.stet`:
 
 - **Every made cliff keeps the workshop's rules, however it arrived.** It has seven earthquakes at
-  most, no three in a row lean the same way, and after each one it passed all the checks of a new wild
-  cliff. No earthquake is refused for any other reason, in the workshop or in a link. Which reason is
-  given, and which crack is marked, are only tested.
+  most, no three in a row lean the same way, and after each one it passed the first four checks of
+  fairness. A link or a kept draft is refused for no other reason.
+- **A new earthquake is accepted just when the cliff would keep those rules and pass the fifth check.**
+  That includes Surprise me's. Which reason is given, and which crack is marked, are only tested.
 - **It can be mended in par.** One slide for each fault, latest first, is always allowed, and earns
   three stars.
 - **A refused earthquake changes nothing, and Undo takes back just the latest.** The mountain, the other
@@ -198,8 +204,8 @@ About made cliffs, in `world/made.stet` and `play/bench.stet`:
 - **Letting go makes the earthquake that was held, unless it's refused.** A press that stays within 8
   pixels makes none, and nor does Escape, moving the line or holding a block.
 - **Changing the mountain never adds, drops, moves or reorders an earthquake, and keeps the name and the
-  line.** The draft gets the mountain that was chosen, with no block held, unless its earthquakes would
-  break the rules above there. Then nothing changes, as when it's the draft's own mountain.
+  line.** The draft gets the mountain that was chosen, with no block held, unless one of its earthquakes
+  would have been refused there. Then nothing changes, as when it's the draft's own mountain.
 
 About links, in `site/src/world`:
 
@@ -223,30 +229,31 @@ No proof says that a call won't panic, or that the search for a wild cliff ends.
 
 ### Checked on every call
 
-**A new wild cliff, or a made one, passes these checks of fairness** in every position that can be
-reached. The section is 1,000 units across.
+**A new wild cliff, a new earthquake or a change of mountain passes these checks of fairness** in every
+position that can be reached. The section is 1,000 units across.
 
 1. A crack that's refused has pieces in view that are at least 8 units out of line.
 2. An unsolved cliff has a break in its trail that's in view.
 3. That break is at least 8 units wide.
 4. Each long, straight stretch of a refused crack that's unmended has another crack at one of its ends.
+5. No refused, unmended crack runs from the sky to an edge of the section, through a fault that cuts it,
+   with no jog of 8 units. Pieces that line up count as one line across a gap of up to 20 units. A line
+   that leaves by the section's side before it reaches the sky counts too, as a wide window shows it.
 
-It's proved that a cliff has passed them, but not that they make it fair to the eye. A refused crack
-can pass all four and still run straight across the rock, as D does in `7-1001`, and picking it costs a
-star. REVIEWS.md has the cases.
+It's proved that a cliff has passed them, but not that they make it fair to the eye.
 
-A wild cliff's link is held only to the first two, since links that were shared before the others have
-to keep their cliffs. About one seed in a thousand fails the third, though the bar still counts its
+A wild cliff's link is held only to the first two, and a made one's to the first four, since links that
+were shared before the others have to keep their cliffs. About one seed in a thousand fails the third, though the bar still counts its
 faint break. Hardly any seed with two faults fails the fourth, and about a third with seven do, mostly
-in positions that only a wrong slide leads to.
+in positions that only a wrong slide leads to. About one in seven of the rest with seven fails the fifth.
 
 ### Only tested
 
 - **That the checks of fairness are right, and that the charted cliffs are fair.** A slow model that
   moves one grain at a time judges every position of the nine charted cliffs, 120 wild ones and 60
   made ones, four of them also after trying each charted mountain. Each condition also has a cliff that
-  fails it. The model takes a stretch as straight if its steps are under 4 wide, where a new wild cliff
-  is held to 8.
+  fails it. For the fourth check, the model takes a stretch as straight if its steps are under 4 wide,
+  where a new wild cliff is held to 8. For the fifth, it also has to agree on which of 80 wild cliffs fail.
 - **A crack can be pressed along either of its faces, and its tag is clear of the others.** The model
   checks that after each right slide, in the charted cliffs, and the tags in 72 wild ones too.
 - **A link keeps opening the same cliff.** The faults behind 300 links are pinned, and the land of 50.

@@ -123,6 +123,8 @@ fn reason_for(refusal: Refusal) -> Str {
       "Once mended, this crack could be cut out of sight, and look straight."
     :unfair(:looks_straight(_)) =>
       "The marked crack could be cut out of sight, and still look straight."
+    :unfair(:runs_through(_)) =>
+      "The marked crack could run straight through a later one, with no jog."
     :unfair(:too_close(_, _)) => "The marked cracks could come close enough to pass for one."
     :unfair(:trail_looks_whole) => "The trail could look whole before the cliff is mended."
     :unfair(:trail_breaks_unseen) =>

@@ -1,6 +1,6 @@
 // What each thing that a maker does comes to: laying a line, pulling a block and letting go.
 import ../rules/fault { Fault }
-import ../world/made { Made, Refusal, keeps_the_rules }
+import ../world/made { Made, Refusal, could_be_made }
 import ../world/plan { Name, Plan, Quake, Steps, Terrain, max_steps }
 import ./grip { Contact, Grip, Hand }
 import ./line { Line, middle_line }
@@ -241,7 +241,8 @@ pub fn Bench.change_mountain(edit self, terrain: Terrain) -> Int? {
   claim @draft.plan.quakes == old @draft.plan.quakes and @draft.plan.name == old @draft.plan.name
   claim @line == old @line
 
-  claim (result is none) == keeps_the_rules(terrain, old @draft.plan.quakes)
+  claim (result is none)
+    == (terrain == old @draft.plan.terrain or could_be_made(terrain, old @draft.plan.quakes))
   claim if result is none and terrain != old @draft.plan.terrain {
     @draft.plan.terrain == terrain and @grip is none
   } else {

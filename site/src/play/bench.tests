@@ -1,4 +1,6 @@
-import ../world/made { fussy_quakes, made_at, quake, seven_quakes, terrain_at, three_quakes }
+import ../world/made {
+  echo_tor, fussy_quakes, made_at, quake, seven_quakes, terrain_at, three_quakes,
+}
 import ../world/vector { Vector }
 
 // Lays an upright line at `x`, and holds the block on its right some steps down.
@@ -72,6 +74,11 @@ test "the draft's own mountain, or one that's refused, leaves even a held block 
   var bench = holding(fussy_quakes, 600, 2)
   expect bench.change_mountain(terrain_at(chapter)) == unfair
   expect bench == holding(fussy_quakes, 600, 2)
+}
+
+test "a draft that couldn't be made now isn't refused its own mountain" {
+  var bench = Bench(Made.of(echo_tor) else panic("a kept draft has to open"))
+  expect bench.change_mountain(echo_tor.terrain) is none and bench.draft.plan == echo_tor
 }
 
 // These tests have a pixel for each of the section's units, and a pointer that reaches 20.

@@ -10,6 +10,8 @@ import ./model {
   face_of, faces_of, grain_spacing, has_rock_at, is_in_view, place_of, right_of, steps_of,
 }
 import ./plan { Quake, Terrain, random_quake }
+import ./mountain { Mountain }
+import ./runs { crack_that_runs_through }
 import ./site { Site }
 import ./vector { Vector }
 import ./wild { deal_site, wild_site }
@@ -171,23 +173,23 @@ fn blocks_of(cliff: Cliff, crack: Int, steps: [Vector]) -> Int {
 }
 
 // Follows each line in from the section's edge, a grain at a time, to see if it crosses a fault
-// and then comes to the sky.
+// and then comes to the sky. A line that goes out of view is taken to.
 fn leads_to_sky(grains: [Grain], way: Vector, gap: F64, cliff: Cliff, land: Land) -> Bool {
   (stride, side) = (way * grain_spacing, way.quarter_turn())
   var sorted: List<Grain> = grains, reached = List<Grain>()
   sorted.sort_with((a, b) => a.at.dot(way) < b.at.dot(way))
   for grain in sorted {
     reached.retain(last => (grain.at - last.at).dot(way) <= gap)
-    behind = reached.filter(last => (grain.at - last.at).dot(side).abs() < 8.0)
+    behind = reached.filter(last => (grain.at - last.at).dot(side).abs() < 7.99)
     if behind.is_empty() and is_in_view(grain.at - stride) { continue }
     has_crossed = behind.any(last => last.has_crossed or last.blocks != grain.blocks)
     next = grain.at + stride
-    if not is_in_view(next) or [side, -side].any(it => has_rock_at(cliff, land, next + it * 0.01)) {
+    if is_in_view(next) and [side, -side].any(it => has_rock_at(cliff, land, next + it * 0.01)) {
       reached.push(Grain { ..grain, has_crossed })
     } else if has_crossed {
       return true
     } else {
-      reached.retain(last => (grain.at - last.at).dot(side).abs() >= 8.0)
+      reached.retain(last => (grain.at - last.at).dot(side).abs() >= 7.99)
     }
   }
 
@@ -256,8 +258,40 @@ test "a seed with a refused crack that runs straight across is passed over" {
 }
 
 test "the model sees a crack that runs straight through a fault, but not one that ends on it" {
-  (count, seed, is_seen) = each((7, 1001, true), (7, 1335, true), (7, 1372, true), (4, 87, false))
+  (count, seed, is_seen) = each(
+    (7, 1001, true),
+    (7, 1335, true),
+    (7, 1372, true),
+    (6, 87_978, true),
+    (3, 864, true),
+    (4, 87, false),
+  )
   expect straight_runs(wild_site(seed, count)).is_empty() != is_seen
+}
+
+test "a crack is said to run through a fault just when the model sees that it does" {
+  set_time_limit(240s)
+  count = each(3..=6)
+  for seed in 0..20 {
+    // The model's grains can be up to 4 further apart than the pieces that they're on.
+    site = wild_site(seed, count)
+    if crack_that_runs_through(Mountain(site)) is some(crack) {
+      expect straight_runs(site, gap: 24.0).any(run => run.ends_with("crack {crack} runs through"))
+    } else {
+      expect straight_runs(site) == []
+    }
+  }
+}
+
+test "a jog of exactly 8 is enough where a crack passes through a fault" {
+  (count, seed) = each((4, 1795), (5, 453), (5, 149))
+  site = wild_site(seed, count)
+  expect straight_runs(site) == [] and crack_that_runs_through(Mountain(site)) is none
+}
+
+test "of the charted cliffs, only the last two have a crack that runs through a fault" {
+  chapter = each(1..=9)
+  expect straight_runs(charted[chapter - 1]).is_empty() == (chapter < 8)
 }
 
 test "the eye isn't satisfied by just any cliff" {

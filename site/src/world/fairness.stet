@@ -8,7 +8,7 @@ import ./shards { distance_from }
 import ./vector { Segment, Vector }
 
 // A jog shows if it's this wide, and there are this many dots on each side of it.
-const plain_jog = 8.0
+pub const plain_jog = 8.0
 const plain_stretch = 3
 
 // A crack needs this many dots in view for there to be something to take hold of.
@@ -29,6 +29,7 @@ const joining_distance = 12.0
 pub type Flaw =
   | hardly_shows(Int)
   | looks_straight(Int)
+  | runs_through(Int)
   | too_close(Int, Int)
   | trail_looks_whole
   | trail_breaks_unseen
@@ -36,14 +37,15 @@ pub type Flaw =
 // The cracks that are to blame.
 pub fn Flaw.cracks(self) -> List<Int> {
   match self {
-    :hardly_shows(crack) | :looks_straight(crack) => [crack]
+    :hardly_shows(crack) | :looks_straight(crack) | :runs_through(crack) => [crack]
     :too_close(older, younger) => [older, younger]
     :trail_looks_whole | :trail_breaks_unseen => []
   }
 }
 
-// Why a mountain fails the checks that a new wild cliff passes. This decides which made cliffs'
-// links open, so it can never come to refuse more.
+// Why a mountain fails the checks that every made cliff passes. This decides which made cliffs'
+// links open, so it can never come to refuse more. runs.stet has the check that's only for new
+// ones.
 pub fn find_flaw(mountain: Mountain) -> Flaw? {
   claim (result is none)
     == (is_fair(mountain) and has_plain_breaks(mountain) and has_plain_jogs(mountain))

@@ -1,10 +1,12 @@
 // A cliff that's made in the workshop. Its earthquakes are always checked one at a time, so it
 // keeps the workshop's rules whether it's a draft, has changed its mountain or has come by a link.
+// A new earthquake or mountain is held to one more, which a link or a kept draft may break.
 import ../rules/attempt { Attempt }
 import ../rules/fault { Lean }
 import ./fairness { Flaw, find_flaw, has_plain_breaks, has_plain_jogs, is_fair }
 import ./mountain { Mountain }
 import ./plan { Name, Plan, Quake, Terrain }
+import ./runs { crack_that_runs_through }
 import ./site { Site }
 
 pub const max_quakes = 7
@@ -23,11 +25,21 @@ pub spec fn keeps_the_rules(terrain: Terrain, quakes: [Quake]) -> Bool {
     and every count in 1..=quakes.size { passes_wild_checks(site_after(terrain, quakes[..count])) }
 }
 
+// Whether the workshop would accept each of these earthquakes in turn.
+pub spec fn could_be_made(terrain: Terrain, quakes: [Quake]) -> Bool {
+  keeps_the_rules(terrain, quakes)
+    and every count in 1..=quakes.size { running_crack(terrain, quakes[..count]) is none }
+}
+
+fn running_crack(terrain: Terrain, quakes: [Quake]) -> Int? {
+  crack_that_runs_through(Mountain(site_after(terrain, quakes)))
+}
+
 fn site_after(terrain: Terrain, quakes: [Quake]) -> Site {
   terrain.broken_by(quakes.map(quake => quake.fault()))
 }
 
-// These are what `wild_site` and `deal_site` claim of a new wild cliff.
+// With `running_crack`, these are what `wild_site` and `deal_site` claim of a new wild cliff.
 fn passes_wild_checks(site: Site) -> Bool {
   mountain = Mountain(site)
   is_fair(mountain) and has_plain_breaks(mountain) and has_plain_jogs(mountain)
@@ -39,7 +51,7 @@ pub fn Made.new(terrain: Terrain) -> Made {
   Made { plan: Plan { terrain } }
 }
 
-// Makes a plan's earthquakes in turn, and gives none if the workshop would refuse one.
+// Makes the earthquakes of a link or a kept draft in turn, and gives none if one breaks the rules.
 pub fn Made.of(plan: Plan) -> Made? {
   claim (result is not none) == keeps_the_rules(plan.terrain, plan.quakes)
   claim if result is some(made) { made.plan == plan }
@@ -48,7 +60,8 @@ pub fn Made.of(plan: Plan) -> Made? {
   for i, quake in plan.quakes {
     invariant made.plan.terrain == plan.terrain and made.plan.quakes == plan.quakes[..i]
 
-    if made.add(quake) is not none { return none }
+    if made.broken_rule(quake) is not none { return none }
+    made.plan.quakes.push(quake)
   }
 
   made.rename(plan.name)
@@ -60,6 +73,16 @@ pub fn Made.is_full(self) -> Bool { @plan.quakes.size >= max_quakes }
 
 // Why this earthquake can't be the next, if it can't.
 pub fn Made.refusal(self, quake: Quake) -> Refusal? {
+  spec quakes = @plan.quakes + [quake]
+  claim (result is none)
+    == (keeps_the_rules(@plan.terrain, quakes) and running_crack(@plan.terrain, quakes) is none)
+
+  if @broken_rule(quake) is some(refusal) { return refusal }
+  :unfair(:runs_through(try running_crack(@plan.terrain, @plan.quakes + [quake])))
+}
+
+// This decides which links open, so it can never come to refuse more.
+fn Made.broken_rule(self, quake: Quake) -> Refusal? {
   claim (result is none) == keeps_the_rules(@plan.terrain, @plan.quakes + [quake])
 
   if @is_full() { return :full }
@@ -101,12 +124,12 @@ pub fn Made.rename(edit self, take name: Name) {
 // the other mountain, the cliff stays where it is, and this returns the first such one's crack.
 pub fn Made.change_mountain(edit self, terrain: Terrain) -> Int? {
   spec quakes = old @plan.quakes
-  claim (result is none) == keeps_the_rules(terrain, quakes)
+  claim (result is none) == could_be_made(terrain, quakes)
   claim if result is some(crack) {
     identical(self, old self)
       and 0 <= crack < quakes.size
-      and keeps_the_rules(terrain, quakes[..crack])
-      and not keeps_the_rules(terrain, quakes[..crack + 1])
+      and could_be_made(terrain, quakes[..crack])
+      and not could_be_made(terrain, quakes[..crack + 1])
   } else {
     @plan == Plan { ..old @plan, terrain }
   }
@@ -114,6 +137,7 @@ pub fn Made.change_mountain(edit self, terrain: Terrain) -> Int? {
   var moved = Made(terrain)
   for crack, quake in @plan.quakes {
     invariant moved.plan.terrain == terrain and moved.plan.quakes == quakes[..crack]
+    invariant could_be_made(terrain, quakes[..crack])
 
     if moved.add(quake) is not none { return crack }
   }

@@ -119,14 +119,23 @@ test "a mountain on which an earthquake would be unfair is refused, until that o
   expect made.change_mountain(terrain_at(4)) is none
 }
 
-test "a cliff changes its mountain just when its link would open there" (
+test "a link may hold an earthquake that's refused when it's new, or on another mountain" {
+  var made = Made.of(echo_tor) else panic("its link has to open")
+  expect made.change_mountain(terrain_at(1)) == 6 and made.plan == echo_tor
+  made.undo()
+  expect made.add(echo_tor.quakes[6]) == :unfair(:runs_through(4))
+  expect made.change_mountain(terrain_at(1)) is none
+}
+
+test "a cliff changes its mountain just when its link would open there, and no crack runs through" (
   from: Terrain,
   to: Terrain,
   tries: [(u8, Lean, Steps); 8],
 ) {
   var made = Made(from)
   for (place, lean, steps) in tries { _ = made.add(quake(Int(place) * 4, lean, steps)) }
-  (before, linked) = (copy made, Made.of(Plan { ..made.plan, terrain: to }))
+  (before, moved) = (copy made, Plan { ..made.plan, terrain: to })
+  linked = if running_crack(to, moved.quakes) is none { Made.of(moved) } else { none }
   expect (made.change_mountain(to) is none) == (linked is not none)
   expect made == (linked else before)
 }

@@ -4,13 +4,16 @@ import ../rules/fault { Side }
 import ./land { Land, marks_across, pace, section }
 import ./shards { Shard, shatter }
 import ./site { Site }
-import ./vector { Area, Vector }
+import ./vector { Area, Segment, Vector }
 
 // A crack is followed by dots this far apart.
 pub const dot_spacing = 10.0
 
 // A point where a crack shows in the rock, as opposed to running on through the sky.
 pub data Dot { crack: Int, at: Vector }
+
+// A straight piece of a crack, where it lies now, and the side of each fault that it's on.
+pub data Piece { line: Segment, sides: List<Side> }
 
 // The dots on a shard's edges, as it lay at home, for the cracks that it's on this side of.
 data Rim { shard: Int, side: Side, dots: List<Dot> }
@@ -88,6 +91,25 @@ pub fn Mountain.face(self, side: Side, slips: [F64], area: Area) -> List<Dot> {
   }
 
   shown
+}
+
+// All the pieces of a crack's right face, in the rock or not.
+pub fn Mountain.pieces(self, crack: Int, slips: [F64]) -> List<Piece> {
+  @shards.filter(shard => shard.sides[crack] == :right).flat_map(shard => {
+    shift = shard.shift(@site.faults, slips)
+    shard.edges.filter(edge => edge.crack == crack).map(edge => Piece {
+      line: Segment { from: edge.line.from + shift, to: edge.line.to + shift },
+      sides: shard.sides,
+    })
+  })
+}
+
+// Whether there's rock at a point, and not sky.
+pub fn Mountain.has_rock_at(self, point: Vector, slips: [F64]) -> Bool {
+  @shards.any(shard => {
+    home = point - shard.shift(@site.faults, slips)
+    shard.has(home) and @land.is_rock(home)
+  })
 }
 
 // Each place where a footprint doesn't follow on from the one before it.

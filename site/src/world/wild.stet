@@ -4,6 +4,7 @@ import random
 import ../rules/fault { Fault, Lean, Point, Slip }
 import ./fairness { has_plain_breaks, has_plain_jogs, is_fair }
 import ./mountain { Mountain }
+import ./runs { crack_that_runs_through }
 import ./site { Scenery, Site, Species }
 
 pub type FaultCount = Int where 2 <= it <= 7
@@ -23,6 +24,7 @@ const tries_for_each_fault = 25
 // seed is taken.
 pub fn deal_site(first: WildSeed, count: FaultCount) -> Site {
   claim has_plain_breaks(Mountain(result)) and has_plain_jogs(Mountain(result))
+  claim crack_that_runs_through(Mountain(result)) is none
 
   // It's the cliff that its link will open.
   claim 0 <= result.seed <= 99_999 and result == wild_site(result.seed, count)
@@ -31,7 +33,12 @@ pub fn deal_site(first: WildSeed, count: FaultCount) -> Site {
   loop {
     site = wild_site(seed, count)
     mountain = Mountain(copy site)
-    if has_plain_breaks(mountain) and has_plain_jogs(mountain) { return site }
+    if has_plain_breaks(mountain)
+        and has_plain_jogs(mountain)
+        and crack_that_runs_through(mountain) is none {
+      return site
+    }
+
     seed = WildSeed.of(seed + 1) else 0
   }
 }

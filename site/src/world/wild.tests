@@ -13,9 +13,9 @@ test "a wild cliff is fair, and has the faults that were asked for" {
   expect site.faults.size == count and is_fair(Mountain(site))
   expect site == wild_site(seed, count)
 
-  // Five of these are passed over when a cliff is dealt, for a jog that can be too faint.
+  // Six of these are passed over when a cliff is dealt, for a jog that can be too faint.
   passed_over = match (seed, count) {
-    (0, 5) | (1, 7) | (4242, 7) | (87_978, 7) => 1
+    (0, 5) | (1, 7) | (4242, 7) | (87_978, 6) | (87_978, 7) => 1
     (87_978, 4) => 2
     else => 0
   }
@@ -114,6 +114,10 @@ test "a cliff isn't dealt if a refused crack runs from the sky to its foot, but 
   (seed, name) = each((1001, "Echo Tor"), (1335, "Flint Crag"), (1372, "Ember Ridge"))
   expect opened_by("7-{seed}").name == name
   expect deal_site(seed, 7).seed != seed
+}
+
+test "a cliff isn't dealt if such a crack only reaches the sky beyond the section's side" {
+  expect deal_site(864, 3).seed != 864
 }
 
 test "a cliff is dealt though a refused crack ends on the fault that cuts it, under the sky" {
