@@ -1,10 +1,13 @@
 import test_tabs { BrowserTab, css, open_blank_tab, wait }
 import ./helpers {
-  column, drag, enter_workshop, hold, link_to, keys_of, mend, open_game, point, remark, score,
-  shake, site_name, slide, stars,
+  column, drag, enter_workshop, hold, link_to, keys_of, mend, open_game, open_game_in, pixel, point,
+  remark, score, shake, site_name, slide, stars, touch,
 }
+import ./play/tags { tag_spots }
+import ./rules/cliff { Cliff }
 import ./world/charted { charted }
 import ./world/made { plan_at, quake, seven_quakes, three_quakes }
+import ./world/mountain { Mountain }
 import ./world/wild { wild_site }
 
 with test_tabs
@@ -229,6 +232,24 @@ test "the help opens, lists the keys, and closes" {
   expect tab.is_visible("Slide the right block up")
   tab.click("Close")
   expect tab.count(css("dialog")) == 0
+}
+
+test "the help and the second cliff say to touch the crack first, and doing so keeps the star" {
+  tab = open_game_in(390, 844, address: "/?cliff=2")
+  expect remark(tab).contains("Touch the straight crack first")
+  tab.click("How to play")
+  expect tab.texts(css("dialog li b"))[..3]
+    == ["Find the latest break.", "Touch that crack first,", "Drag a block along it"]
+  expect tab.has_text(css("dialog"), "Until then, a press near any crack picks that one")
+  tab.click("Close")
+
+  // Crack A is the younger, and the drag begins near B.
+  tag = tag_spots(Mountain(charted[1]), Cliff(charted[1].faults))[1] else panic("A has a tag")
+  touch(tab, pixel(tab, tag.x, tag.y), [])
+  touch(tab, (214.0, 499.0), [(-21.0, 21.0)])
+  expect tab.is_visible("Crack A, mended") and score(tab)[1] == "1 slide, par 2"
+  slide(tab, "b", -3)
+  expect stars(tab) == "3 of 3 stars"
 }
 
 test "the help explains the workshop, and puts that first when you're there" {
