@@ -252,6 +252,27 @@ test "the help and the second cliff say to touch the crack first, and doing so k
   expect stars(tab) == "3 of 3 stars"
 }
 
+test "doing just what the help says costs no star, even if the drag starts on a broken crack" {
+  set_time_limit(120s)
+  chapter = each(2..=9)
+  site = charted[chapter - 1]
+  tab = open_game_in(390, 844, address: "/?cliff={chapter}")
+  tab.click("How to play")
+  steps = tab.texts(css("dialog section:first-of-type li b"))
+  tab.click("Close")
+  tags = tag_spots(Mountain(site), Cliff(site.faults)).filter_map(spot => spot)
+  (oldest, latest) = (tags[0], tags[tags.size - 1])
+  lean = site.faults[tags.size - 1].lean
+  for step in steps {
+    if step.starts_with("Touch") { touch(tab, pixel(tab, latest.x, latest.y), []) }
+    if step.starts_with("Drag") {
+      touch(tab, pixel(tab, oldest.x, oldest.y), [(F64(lean.run), F64(lean.drop))])
+    }
+  }
+
+  expect tab.stored(:local, "unfinished")?.contains(`"slides":1,"has_stumbled":false`) == true
+}
+
 test "the help explains the workshop, and puts that first when you're there" {
   tab = open_game()
   tab.click("How to play")
