@@ -16,9 +16,11 @@ been tried in Chromium.
 ## How to play
 
 1. Find the crack that runs straight across the cliff. The older ones have jogs in them.
-2. Drag the rock on either side along it until the layers meet, and let go. It turns gold if you're
+2. Touch that crack first, so that it lights up. Until then, a press near any crack picks that one, even
+   if you meant to drag.
+3. Drag the rock on either side along it until the layers meet, and let go. It turns gold if you're
    right.
-3. Look again, since an older crack has just become straight.
+4. Look again, since an older crack has just become straight.
 
 With a keyboard, press a crack's letter, then ↑ or ↓, and Enter to let go. Escape puts the block
 back, Ctrl+Z undoes a slide, and H gives a hint.
@@ -276,6 +278,8 @@ in positions that only a wrong slide leads to. About one in seven of the rest wi
 - **That a double click or tap does what a single one does,** by each kind of button that closes a
   dialog, and by the backdrop over each control. It was also tried by hand in real time, with the
   processor slowed to a quarter.
+- **That doing what How to play says keeps the third star,** for the first slide at each charted cliff
+  that has a broken crack.
 - **That Start again asks first,** and that "Break your own" is in view as the list of cliffs opens.
 - **A tap's room and a finger's reach,** in windows from 320 to 1,600 wide, that a finger can slide one
   step in the narrowest, and that a block stays under a pointer however slowly it's dragged.

@@ -37,6 +37,10 @@ view Mending() {
         " Only a crack that runs straight across the cliff can slide."
       </li>
       <li>
+        <b>"Touch that crack first,"</b>
+        " so that it lights up. Until then, a press near any crack picks that one, even to drag."
+      </li>
+      <li>
         <b>"Drag a block along it"</b>
         " until the layers meet, and let go. It turns gold if you're right."
       </li>

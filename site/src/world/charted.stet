@@ -17,7 +17,7 @@ pub const charted: List<Site> = [
   },
   Site {
     name: "Crossbones Cove",
-    note: "One crack has cut the other in two. The straight one is the latest, so undo it first.",
+    note: "One crack has cut the other. Touch the straight crack first, then drag the rock along it.",
     seed: 31,
     scenery: :coast,
     species: :sauropod,
