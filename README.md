@@ -11,6 +11,7 @@ been tried in Chromium.
     stet run --watch                 # serves it at http://127.0.0.1:8080
     stet prove                       # proves the claims
     stet test                        # runs the tests, many of them in Chromium
+    stet test --scripts              # and the scripts in test/, which need Python
     stet release                     # writes the site to site/dist
 
 ## How to play
@@ -280,6 +281,9 @@ in positions that only a wrong slide leads to. About one in seven of the rest wi
   processor slowed to a quarter.
 - **That doing what How to play says keeps the third star,** for the first slide at each charted cliff
   that has a broken crack.
+- **That the picture comes back by itself after the browser resets its graphics.** A script restarts
+  Chromium's graphics process in the game, a paused replay and the workshop, and imitates that for the
+  cards. It's only been tried on an emulated graphics card, where any new picture takes a few seconds.
 - **That Start again asks first,** and that "Break your own" is in view as the list of cliffs opens.
 - **A tap's room and a finger's reach,** in windows from 320 to 1,600 wide, that a finger can slide one
   step in the narrowest, and that a block stays under a pointer however slowly it's dragged.

@@ -5,19 +5,18 @@ import time
 
 from chromium import open_tab
 
-# This counts the canvases that are lost, and those that have come back. A browser keeps some canvases
-# off the graphics card, and `spares_cliff` has it do so with the one that's in view.
+# This keeps track of the canvases. A browser keeps some off the graphics card, and "spared" in the
+# address has it do so with the one that's in view.
 WATCH = """
-  window.lost = window.restored = 0
-  const spares_cliff = location.search.includes("spared")
-  const seen = new WeakSet(), getContext = HTMLCanvasElement.prototype.getContext
+  window.losses = 0
+  window.pens = []
+  const getContext = HTMLCanvasElement.prototype.getContext
   HTMLCanvasElement.prototype.getContext = function (kind) {
-    if (!seen.has(this)) {
-      seen.add(this)
-      this.addEventListener("contextlost", () => lost++)
-      this.addEventListener("contextrestored", () => restored++)
-    }
-    return getContext.call(this, kind, { willReadFrequently: spares_cliff && this.id == "cliff" })
+    const willReadFrequently = location.search.includes("spared") && this.id == "cliff"
+    const pen = getContext.call(this, kind, { willReadFrequently })
+    this.addEventListener("contextlost", () => losses++)
+    pens.push(pen)
+    return pen
   }
 """
 
@@ -40,15 +39,24 @@ def still_pictures(tab):
     raise AssertionError("the picture never came to rest")
 
 
-def reset_graphics(tab):
-    tab.run("lost = restored = 0")
+def restart_process(tab):
+    tab.run("losses = 0")
     tab.call("Browser.crashGpuProcess")
-    tab.wait_for("lost > 0 && restored == lost")
+    tab.wait_for("losses > 0 && !pens.some(pen => pen.isContextLost())")
 
 
-def expect_comes_back(tab):
+def imitate_restart(tab):
+    """Cards take most of a minute on an emulated graphics card, so this does without one."""
+    tab.run("""for (const pen of [...pens]) {
+      pen.reset()
+      for (const name of ["contextlost", "contextrestored"]) pen.canvas.dispatchEvent(new Event(name))
+    }""")
+    tab.run("new Promise(done => setTimeout(done, 500))")
+
+
+def expect_comes_back(tab, reset=restart_process):
     before = still_pictures(tab)
-    reset_graphics(tab)
+    reset(tab)
     assert pictures(tab) == before, "the picture didn't come back"
 
 
@@ -87,29 +95,31 @@ def check_workshop(tab):
 def check_cards_of_cliffs(tab):
     tab.visit("/?cliff=2")
     tab.click("Cliffs")
-    expect_comes_back(tab)
+    expect_comes_back(tab, imitate_restart)
+    expect_comes_back(tab, imitate_restart)
 
 
 def check_cards_of_mountains(tab):
     tab.visit("/?cliff=2&workshop")
     tab.click("Change mountain")
-    expect_comes_back(tab)
+    expect_comes_back(tab, imitate_restart)
 
 
-CHECKS = [
-    check_game, check_loss_off_the_screen, check_paused_replay, check_workshop,
-    check_cards_of_cliffs, check_cards_of_mountains,
+def failures_of(checks, flags):
+    with open_tab(*flags) as tab:
+        tab.call("Page.enable")
+        tab.call("Page.addScriptToEvaluateOnNewDocument", source=WATCH)
+        tab.resize(400, 600)
+        for check in checks:
+            try:
+                check(tab)
+            except AssertionError as failure:
+                yield f"{check.__name__}: {failure}"
+
+
+EMULATED_CARD = ["--use-angle=swiftshader", "--ignore-gpu-blocklist", "--disable-gpu-process-crash-limit"]
+failures = [
+    *failures_of([check_game, check_loss_off_the_screen, check_paused_replay, check_workshop], EMULATED_CARD),
+    *failures_of([check_cards_of_cliffs, check_cards_of_mountains], []),
 ]
-FLAGS = ["--use-angle=swiftshader", "--ignore-gpu-blocklist", "--disable-gpu-process-crash-limit"]
-with open_tab(*FLAGS) as tab:
-    tab.call("Page.enable")
-    tab.call("Page.addScriptToEvaluateOnNewDocument", source=WATCH)
-    tab.resize(640, 600)
-    failures = []
-    for check in CHECKS:
-        try:
-            check(tab)
-        except AssertionError as failure:
-            failures.append(f"{check.__name__}: {failure}")
-
 sys.exit("\n".join(failures) or 0)

@@ -20,8 +20,13 @@ pub view Card(site: Site, is_whole: Bool, turn: Int, children: view(), ...button
         width="460"
         height="250"
         on.mount={
-          await sleep(20ms * turn)
-          paint_thumbnail(element, site, is_whole)
+          loop {
+            await sleep(20ms * turn)
+            paint_thumbnail(element, site, is_whole)
+
+            // A reset of the browser's graphics leaves it blank.
+            _ = await element.next_contextrestored()
+          }
         }
       ></canvas>
       <b>{site.name}</b>

@@ -83,6 +83,18 @@ fn measure(canvas: HTMLCanvasElement) -> Camera {
   }
 }
 
+// The cliff's canvas and its plates. Any of them can come back blank from a reset of the browser's
+// graphics, with or without the others.
+var canvases: List<HTMLCanvasElement> = []
+var is_wiped = false
+
+// Restarting drops the listeners, which would keep old plates alive.
+task watch_for_wipe {
+  restart on @canvases
+
+  for canvas in @canvases { canvas.on_contextrestored(_ => @is_wiped = true) }
+}
+
 fn keep_painted(canvas: HTMLCanvasElement) {
   pen = canvas.get_context("2d") else return
   var last_frame = await Window.next_frame()
@@ -91,10 +103,14 @@ fn keep_painted(canvas: HTMLCanvasElement) {
     canvas.width = (camera.width * camera.density).round()
     canvas.height = (camera.height * camera.density).round()
     plates = Plates(scene.mountain, camera)
+    (@canvases, @is_wiped) = ([canvas] + plates.canvases(), false)
 
-    // The plates last until the window or the land changes. A still picture isn't painted twice.
+    // The plates last until a wipe, or until the window or the land changes. A still picture isn't
+    // painted twice.
     var painted: Picture? = none, faults = List<Fault>()
-    while measure(canvas) == camera and Terrain.of(scene.mountain.site) == terrain {
+    while not @is_wiped
+        and measure(canvas) == camera
+        and Terrain.of(scene.mountain.site) == terrain {
       if painted != scene.picture or faults != scene.mountain.site.faults {
         scene.picture.paint(pen, camera, scene.mountain, plates)
         (painted, faults) = (scene.picture, scene.mountain.site.faults)

@@ -36,6 +36,10 @@ pub fn Plates.new(mountain: Mountain, camera: Camera) -> Plates {
   }
 }
 
+pub fn Plates.canvases(self) -> List<HTMLCanvasElement> {
+  [@sky.canvas, @beds.canvas, @mountain.canvas]
+}
+
 fn paint_mountain(pen: Pen, mountain: Mountain, beds: Plate) {
   land = mountain.land
   trace_below(pen, beds.area, x => land.skyline(x))
