@@ -77,6 +77,13 @@ class Tab:
         nudges = ["Slide down" if steps > 0 else "Slide up"] * abs(steps)
         self.click(f"Crack {letter}", *nudges, "Let go")
 
+    def mend(self, slides):
+        """Takes a hint for each crack, and slides it by these steps."""
+        for steps in slides:
+            self.click("Hint")
+            self.slide(self.text(".cracks [aria-pressed=true]"), steps)
+        self.wait_for("document.querySelector('.epilogue')")
+
     def text(self, selector):
         return self.run(f"document.querySelector({json.dumps(selector)}).textContent")
 
