@@ -4,6 +4,8 @@ import sys
 
 from chromium import open_tab
 
+SEVEN_MADE = "mAAPpAQAAAgruBQYKAwYCCQMKAAkDCgMJWwsBCXYLBQk_Bf8.2248965577"
+
 # What leaves the bar or the window, is missing, or is on top of something else.
 MISFITS = """(() => {
   const bar = document.querySelector(".bar").getBoundingClientRect()
@@ -44,8 +46,42 @@ def last_cliff(tab):
     yield from misfits(tab, "the workshop", settings)
 
 
+def sweep():
+    """Each font, in the shortest window, on both sides of every width at which the layout could change."""
+    for font in [9, 12, 16, 17, 18, 19, 20, 21, 22, 23, 24]:
+        scaled = [limit * font // 16 for limit in [320, 380, 560, 640, 800, 1080]]
+        limits = [390, 560, 640, 800, 1080, 1366, *scaled]
+        for width in sorted({limit + past for limit in limits for past in [0, 1] if limit >= 390}):
+            yield font, width, 768
+
+
+def fullest_bars(tab):
+    """Each bar has the most tools that it can have, and the most to say."""
+    tab.visit("/?cliff=" + SEVEN_MADE)
+    yield from misfits(tab, "a made cliff", sweep())
+    tab.mend([3, -3, -3, -2, -2, 2, 3])
+    tab.run("""const slider = document.querySelector("[type=range]")
+      slider.value = 44
+      slider.dispatchEvent(new Event("input", { bubbles: true }))""")
+    assert tab.text(".bar p") == "The sea returns and buries the trail, and the mud turns to stone."
+    yield from misfits(tab, "a made cliff once it's mended", sweep())
+    tab.visit("/?cliff=2&workshop")
+    tab.click(*["Move left"] * 11, *["Turn the line"] * 6, *["Slide down"] * 3, "Let go")
+    tab.click("Move left", *["Move right"] * 35, *["Turn the line"] * 4, "Slide down", "Slide down")
+    assert tab.text(".bar p").startswith("Unfair at 2 steps. The marked crack could be cut")
+    yield from misfits(tab, "the workshop", sweep())
+
+
 with open_tab() as tab:
     tab.call("Page.enable")
-    failures = list(last_cliff(tab))
+
+    # With no frames, the cliff isn't painted again at each size.
+    tab.call("Page.addScriptToEvaluateOnNewDocument", source="requestAnimationFrame = () => 0")
+    failures = []
+    for has_touch in [False, True]:
+        # A touch screen has larger buttons.
+        tab.call("Emulation.setTouchEmulationEnabled", enabled=has_touch)
+        for failure in [*last_cliff(tab), *fullest_bars(tab)]:
+            failures.append(("On a touch screen, " if has_touch else "") + failure)
 
 sys.exit("\n".join(failures) or 0)
