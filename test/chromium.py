@@ -23,6 +23,8 @@ class Tab:
         self.count, self.unread, self.session = 0, b"", None
         target = self.call("Target.createTarget", url="about:blank")["targetId"]
         self.session = self.call("Target.attachToTarget", targetId=target, flatten=True)["sessionId"]
+        self.call("Page.enable")
+        self.run_on_each_page("localStorage.clear()")
 
     def call(self, method, **params):
         """Sends a DevTools command, and waits for its result."""
@@ -48,6 +50,9 @@ class Tab:
         assert "exceptionDetails" not in reply, reply
         return reply["result"].get("value")
 
+    def run_on_each_page(self, script):
+        self.call("Page.addScriptToEvaluateOnNewDocument", source=script)
+
     def wait_for(self, script):
         end = time.monotonic() + 60
         while not self.run(f"Boolean({script})"):
@@ -62,10 +67,11 @@ class Tab:
 
     def visit(self, address):
         """Opens the page as a fresh browser would."""
-        self.call("Page.navigate", url="about:blank")
-        self.call("Storage.clearDataForOrigin", origin=self.origin, storageTypes="local_storage")
+        # Chromium can lose a navigation that's asked for while another is under way.
+        self.wait_for("document.readyState == 'complete'")
+        self.run("window.isOld = true")
         self.call("Page.navigate", url=self.origin + address)
-        self.wait_for("document.querySelector('.bar')")
+        self.wait_for("!window.isOld && document.querySelector('.bar')")
 
     def click(self, *labels):
         for label in labels:

@@ -107,8 +107,7 @@ def check_cards_of_mountains(tab):
 
 def failures_of(checks, flags):
     with open_tab(*flags) as tab:
-        tab.call("Page.enable")
-        tab.call("Page.addScriptToEvaluateOnNewDocument", source=WATCH)
+        tab.run_on_each_page(WATCH)
         tab.resize(400, 600)
         for check in checks:
             try:
