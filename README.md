@@ -289,6 +289,8 @@ in positions that only a wrong slide leads to. About one in seven of the rest wi
   step in the narrowest, and that a block stays under a pointer however slowly it's dragged.
 - Dragging, the keys, that the right mouse button does nothing, the saved stars, the replay, that
   the menu keeps a half-mended cliff, and the bar's layout in windows down to 320 by 320.
+- **That the remark, score and tools fit in the bar with default fonts up to 24 pixels,** in windows at
+  least 390 wide and 768 high, by mouse and by touch.
 
 Nothing tests which tag pointing lights, or how the game sounds, and nobody has listened to it.
 
@@ -302,6 +304,9 @@ Nothing tests which tag pointing lights, or how the game sounds, and nobody has 
 | `history/` | The replay's script, and how the creatures are built and walk |
 | `paint/` | Everything that's drawn on the canvas |
 | the rest | The page's state and views, starting from `app.stet`. The state is in `game.stet` and `workshop.stet` |
+
+The scripts in `test/` drive Chromium for what a page test can't do: a reset of its graphics, and its
+default font.
 
 The page uses Stet's look, icons, dialogs, shortcuts, toasts and tooltips. It leaves out extra/gestures
 and extra/zoomable, since the whole section always fits and a drag moves rock and not the view. Its

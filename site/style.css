@@ -117,8 +117,10 @@ dialog.mountains { scroll-padding-bottom: 7rem }
 /* A toast goes under the menu, where it covers no tools. */
 .toasts { --toasts-inset: 3.75rem 1rem auto auto }
 
+/* The bar grows with the default font, so the widths at which its layout changes are in ems. */
+
 /* The words go above the tools, unless the window is too short and they can be side by side. */
-@media (max-width: 1080px) and (min-height: 521px), (max-width: 560px) {
+@media (max-width: 67.5em) and (min-height: 521px), (max-width: 35em) {
   .bar { height: 9.5rem; flex-direction: column; justify-content: space-evenly; gap: 0; text-align: center }
   .words { flex: none }
   .score { justify-content: center }
@@ -130,7 +132,7 @@ dialog.mountains { scroll-padding-bottom: 7rem }
 }
 
 /* The tools keep their names for a screen reader, where there's only room for their icons. */
-@media (max-width: 640px), (max-height: 520px) {
+@media (max-width: 40em), (max-height: 520px) {
   .game > header { padding: 0.75rem 1rem }
   .game > header h1 { font-size: 0.62rem; letter-spacing: 0.08em }
   .game > header :is(h2, .name) { font-size: 1.3rem }
@@ -139,12 +141,17 @@ dialog.mountains { scroll-padding-bottom: 7rem }
   .tools .ghost span, nav span { position: absolute; width: 1px; height: 1px; overflow: hidden; clip-path: inset(50%) }
 }
 
-@media (max-width: 640px) and (min-height: 521px) {
+@media (max-width: 40em) and (min-height: 521px) {
   .bar { height: 12.5rem; padding: 0 0.75rem }
   .words [role=status] { display: grid; place-content: center; min-height: 3.75em }
   .epilogue .score { flex-direction: column; gap: 0 }
   .epilogue .tools { gap: 0.4rem }
   .tools .cracks { width: 100%; justify-content: center }
+}
+
+/* With seven cracks, a touch screen's larger tools take two rows here, and so can the remark. */
+@media (pointer: coarse) and (40em < width <= 42em) and (min-height: 521px) {
+  .bar:has(.cracks > :nth-child(7)) { height: 11rem }
 }
 
 @media (max-height: 520px) {
@@ -156,18 +163,18 @@ dialog.mountains { scroll-padding-bottom: 7rem }
   .cracks button { width: 1.8rem; height: 1.8rem }
 }
 
-@media (max-width: 560px) and (max-height: 520px) {
+@media (max-width: 35em) and (max-height: 520px) {
   .bar { height: 8.25rem; gap: 0 }
   .epilogue .score { flex-direction: column; gap: 0 }
 }
 
 /* In a window that's short and not very wide, the letters on the cliff have to do. */
-@media (max-width: 800px) and (max-height: 520px) {
+@media (max-width: 50em) and (max-height: 520px) {
   .tools .cracks { display: none }
 }
 
 /* "Break your own" takes two lines where there's only room for "Next cliff". */
-@media (max-width: 380px), (max-width: 640px) and (max-height: 520px) {
+@media (max-width: 23.75em), (max-width: 40em) and (max-height: 520px) {
   .epilogue .wordy { width: 5.5rem; padding: 0.2rem; line-height: 1.1; white-space: normal }
 }
 
@@ -175,12 +182,12 @@ dialog.mountains { scroll-padding-bottom: 7rem }
 .workbar .tools { flex-flow: column nowrap; align-items: end; gap: 0.4rem }
 .workbar .tools > div { display: flex; align-items: center; gap: 1.1rem }
 
-@media (max-width: 1080px) and (min-height: 521px), (max-width: 560px) {
+@media (max-width: 67.5em) and (min-height: 521px), (max-width: 35em) {
   .workbar { height: 12.5rem }
   .workbar .tools { align-items: center }
 }
 
-@media (max-width: 640px), (max-height: 520px) {
+@media (max-width: 40em), (max-height: 520px) {
   .workbar .tools > div { gap: 0.5rem }
   .workbar .tools [role=group] { gap: 0.2rem }
   .workbar .tools button { padding-inline: 0.45rem }
@@ -193,8 +200,26 @@ dialog.mountains { scroll-padding-bottom: 7rem }
   .workbar .tools button { height: 1.9rem; min-height: 0; padding-block: 0 }
 }
 
-@media (max-width: 560px) and (max-height: 520px) {
+@media (max-width: 35em) and (max-height: 520px) {
   .workbar { height: 8.25rem }
+}
+
+/* Only a large font leaves so few ems in a window this wide. Words keep their size and take more
+   lines, while the icons' buttons stay the size of a finger. */
+@media (max-width: 24em) and (min-width: 390px) and (min-height: 521px) {
+  .game > header, .bar { --control-height: 44px }
+  .game > header { padding: 12px }
+  .game nav { gap: 4px }
+  .game nav button { padding-inline: 10px }
+  .bar { height: 16rem; padding: 0 12px }
+  .score, .workbar .tools > div { flex-wrap: wrap; justify-content: center; gap: 0 0.75rem }
+  .tools, .workbar .tools > div { gap: 6px }
+  .tools [role=group] { gap: 4px }
+  .cracks button { width: 44px; height: 44px }
+  .workbar .tools .icon { width: 38px }
+  .epilogue { grid-template-columns: 1fr; justify-items: center }
+  .epilogue .words { width: 100%; text-align: center }
+  .epilogue .wordy { width: auto; padding: 0 0.86em }
 }
 
 /* Change mountain keeps its words, under the menu if need be, unless they would hide the rock. */

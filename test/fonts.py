@@ -19,9 +19,11 @@ MISFITS = """(() => {
     return { name: part.ariaLabel ?? part.textContent, left, top, right, bottom }
   })
   const overlap = (a, b) => a.left < b.right && b.left < a.right && a.top < b.bottom && b.top < a.bottom
+  const header = document.querySelector(".game > header").getBoundingClientRect()
+  if (header.bottom > bar.top) return ["the header"]
   return parts
     .filter(it => it.left < 0 || it.right > innerWidth || it.right == it.left
-      || it.top < bar.top || it.bottom > Math.min(bar.bottom, innerHeight)
+      || it.top < bar.top || Math.round(it.bottom) > innerHeight
       || parts.some(other => other != it && overlap(it, other)))
     .map(it => it.name)
 })()"""
@@ -36,7 +38,9 @@ def misfits(tab, scene, settings):
 
 
 def last_cliff(tab):
-    settings = [(24, 1366, 768), (24, 1280, 800), (24, 1100, 800), (24, 390, 844), (20, 1100, 800)]
+    settings = [
+        (24, 1366, 768), (24, 1280, 800), (24, 1100, 800), (24, 390, 844), (24, 390, 768), (20, 1100, 800),
+    ]
     tab.visit("/?cliff=9")
     assert tab.text(".score") == "7 breaks in the trail0 slides, par 7"
     yield from misfits(tab, "cliff 9", settings)
@@ -49,7 +53,7 @@ def last_cliff(tab):
 def sweep():
     """Each font, in the shortest window, on both sides of every width at which the layout could change."""
     for font in [9, 12, 16, 17, 18, 19, 20, 21, 22, 23, 24]:
-        scaled = [limit * font // 16 for limit in [320, 380, 560, 640, 800, 1080]]
+        scaled = [limit * font // 16 for limit in [320, 384, 560, 640, 672, 800, 1080]]
         limits = [390, 560, 640, 800, 1080, 1366, *scaled]
         for width in sorted({limit + past for limit in limits for past in [0, 1] if limit >= 390}):
             yield font, width, 768
@@ -73,10 +77,8 @@ def fullest_bars(tab):
 
 
 with open_tab() as tab:
-    tab.call("Page.enable")
-
     # With no frames, the cliff isn't painted again at each size.
-    tab.call("Page.addScriptToEvaluateOnNewDocument", source="requestAnimationFrame = () => 0")
+    tab.run_on_each_page("requestAnimationFrame = () => 0")
     failures = []
     for has_touch in [False, True]:
         # A touch screen has larger buttons.
