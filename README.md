@@ -41,7 +41,8 @@ at goes back to it as it was, unless it's mended.
   other press is a drag, even if it comes back, so a finger can slide a single step in a small window.
 - **A double click or tap that closes a dialog does just what a single one does.** For 0.6 seconds
   after a click in a dialog or on its backdrop, a press within 24 pixels of it, or 48 for a finger, is
-  ignored, unless the same thing is still there. A later press works, and so does one elsewhere.
+  ignored, unless the same thing is still there. A later press works, and so does one elsewhere, which
+  ends the double click.
 - **A hint first puts back any block that's held,** as Escape does, even one that's held at home. It
   costs the third star, and never counts a slide.
 - **Pointing lights the tag of the crack that a press would pick.** At a crossing, that favors the

@@ -20,12 +20,18 @@ var is_echoing = false
 
 // These capture at the window, so they cover every dialog and whatever is under it.
 pub fn drop_echoes() {
-  window.on_pointerdown(event => @is_echoing = is_echo(event), capture: true)
-  window.on_pointerdown(event => drop_if_echoing(event), capture: true)
+  window.on_pointerdown(event => hear_press(event), capture: true)
   window.on_pointerup(event => drop_if_echoing(event), capture: true)
   window.on_mousedown(event => drop_if_echoing(event), capture: true)
   window.on_touchstart(event => drop_if_echoing(event), capture: true, passive: false)
   window.on_click(event => hear_click(event), capture: true)
+}
+
+// Any other press ends the double click.
+fn hear_press(event: browser.PointerEvent) {
+  @is_echoing = is_echo(event)
+  if not @is_echoing { @recent = none }
+  drop_if_echoing(event)
 }
 
 fn hear_click(event: MouseEvent) {

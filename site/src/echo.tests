@@ -170,6 +170,16 @@ test "as soon as a dialog has closed, a press elsewhere works, and so do the key
   expect remark(tab).starts_with("Crack B isn't home yet") and score(tab)[1] == "2 slides, par 2"
 }
 
+test "a press elsewhere ends the double click, so the next one counts wherever it is" {
+  (tab, device) = (open_scene(:playing), each(Device.all))
+  undo = middle_of(tab.bounding_box("Undo"))
+  tab.click("How to play")
+  press_at(tab, device, undo)
+  press_at(tab, device, (200.0, 600.0))
+  press_at(tab, device, undo)
+  expect remark(tab) == "That slide is undone, though it still counts."
+}
+
 test "with no dialog about, both presses of a double click count" {
   tab = open_scene(:playing)
   press_twice(tab, each(Device.all), middle_of(tab.bounding_box("Slide up")))
