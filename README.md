@@ -107,7 +107,8 @@ It keeps one draft from the workshop: its mountain, earthquakes and name, but no
   A reload in the workshop stays there, with the draft as it was.
 - Nothing done in the workshop touches the unfinished cliff or the stars.
 - A draft that's damaged, or that no link could hold, is ignored. One that only fails the fifth check
-  comes back, and can be played, copied and undone. A further earthquake or another mountain has to pass it.
+  comes back, and can be played, copied and undone. A further earthquake or another mountain has to
+  pass it.
 - Tabs that are in the workshop share the draft, and each shows the others' changes.
 - If the browser can't save the draft, the bar says "Not saved", and work goes on.
 
@@ -246,10 +247,11 @@ position that can be reached. The section is 1,000 units across.
 
 It's proved that a cliff has passed them, but not that they make it fair to the eye.
 
-A wild cliff's link is held only to the first two, and a made one's to the first four, since links that
-were shared before the others have to keep their cliffs. About one seed in a thousand fails the third, though the bar still counts its
-faint break. Hardly any seed with two faults fails the fourth, and about a third with seven do, mostly
-in positions that only a wrong slide leads to. About one in seven of the rest with seven fails the fifth.
+A wild cliff's link is held only to the first two, and a made one's to the first four, since links
+that were shared before the others have to keep their cliffs. About one seed in a thousand fails the
+third, though the bar still counts its faint break. Hardly any seed with two faults fails the fourth,
+and about a third with seven do, mostly in positions that only a wrong slide leads to. About one in
+seven of the rest with seven fails the fifth.
 
 ### Only tested
 
@@ -257,7 +259,8 @@ in positions that only a wrong slide leads to. About one in seven of the rest wi
   moves one grain at a time judges every position of the nine charted cliffs, 120 wild ones and 60
   made ones, four of them also after trying each charted mountain. Each condition also has a cliff that
   fails it. For the fourth check, the model takes a stretch as straight if its steps are under 4 wide,
-  where a new wild cliff is held to 8. For the fifth, it also has to agree on which of 80 wild cliffs fail.
+  where a new wild cliff is held to 8. For the fifth, it also has to agree on which of 80 wild cliffs
+  fail.
 - **A crack can be pressed along either of its faces, and its tag is clear of the others.** The model
   checks that after each right slide, in the charted cliffs, and the tags in 72 wild ones too.
 - **A link keeps opening the same cliff.** The faults behind 300 links are pinned, and the land of 50.
